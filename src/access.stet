@@ -1,0 +1,46 @@
+// Who is calling, and which rows they may reach. A statement takes each table from one of these
+// functions, and the library adds the owner's condition, so a handler can't forget it.
+
+import keys
+import sql { Row }
+import server/auth
+import server/http { Staff }
+import server/tables
+
+// In order of rank, since the library knows a role by its number.
+pub type Role = office | admin
+
+// The library calls its highest role "staff", which here would mean a proposal's researchers.
+pub type Admin = Staff<Text>
+
+// The first migration reserves this row of the offices for the admin.
+const admin_id: Str = "1"
+
+data TokenOwner is Row { id: Int }
+
+// The admin's token is a setting. An office's is stored, as its hash.
+pub fn sign_in(request: http.SignInRequest, admin_token: keys.Key) -> auth.SignIn<Text> {
+  proof = auth.verify_key("ADMIN_TOKEN", request.bearer(), admin_token) catch e {
+    return auth.key_unavailable(e)
+  }
+
+  if proof is not none {
+    return auth.by_proof_lookup(proof, _ => :found(copy admin_id, Int(Role.admin)))
+  }
+
+  auth.by_hash(request.bearer(), hash => {
+    owner = Offices.whole().find_by_token<TokenOwner>("token_hash", hash) else return :unknown
+    :found("{owner.id}", Int(Role.office))
+  })
+}
+
+pub type Offices {}
+
+Offices is tables.OfMember {
+  name = "office"
+  member_column = "id"
+}
+
+pub fn offices(admin: Admin) -> sql.Writable<Offices, sql.Everyone> {
+  Offices.whole().for_staff(admin)
+}

@@ -1,0 +1,24 @@
+// The tables.
+import server/db
+import server/idempotency_sql
+
+pub type Migrations {}
+
+// At startup the server runs any of these that it hasn't run before. To change a table, add a step
+// at the end, and never edit one that has run.
+pub Migrations is db.Schema {
+  steps = [
+    db.app_id("010c290b2c76a2ee"),
+    idempotency_sql.create_table,
+    db.step(
+      "create_office",
+      """
+        create table office (
+          id bigserial primary key,
+          name text not null,
+          token_hash bytea unique);
+        insert into office (name) values ('admin')
+        """,
+    ),
+  ]
+}

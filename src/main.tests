@@ -1,0 +1,39 @@
+// These tests run the real server beside an empty database, on a simulated network and clock.
+import json
+import keys { FakeKeys }
+import server/db { Schema }
+import server/scenarios { TestClient, anonymous, as_user }
+import server/test_db
+
+with scenarios
+
+const admin_token: Str = "the admin's token for tests"
+
+// The test database accepts any client, so its password is empty.
+with Keys, KeyChecks =
+  FakeKeys.with_keys([("DATABASE_URL", "".bytes), ("ADMIN_TOKEN", admin_token.bytes)])
+
+fn with_server(scene: fn()) { test_db.run(main, database.Migrations.steps, scene) }
+
+fn with_token(name: Str, token: Str) -> TestClient {
+  as_user(name).with_header("authorization", "Bearer {token}")
+}
+
+fn admin() -> TestClient { with_token("admin", admin_token) }
+
+fn add_office(name: Str) -> TestClient {
+  id = admin().post("/offices", json.object().put("name", name).finish()).int_at("id")
+  with_token(name, admin().post("/offices/{id}/token", "").text_at("token"))
+}
+
+test "only the admin adds offices and hands out tokens, and a new token ends the last one" {
+  with_server(() => {
+    office = add_office("north")
+    expect anonymous().post("/offices", `{"name":"west"}`).status() == 401
+    expect office.post("/offices", `{"name":"west"}`).status() == 403
+    expect admin().post("/offices", `{"name":" "}`).status() == 400
+    expect office.post("/offices/2/token", "").status() == 403
+    expect admin().post("/offices/2/token", "").status() == 201
+    expect office.post("/offices/2/token", "").status() == 401
+  })
+}
