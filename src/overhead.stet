@@ -16,7 +16,7 @@ pub type Category =
 pub Category is Json
 pub Category is Row
 
-type Hundredths = Decimal(2)
+pub type Hundredths = Decimal(2)
 pub type Percent = Hundredths where 0 <= it <= 300
 
 pub data Rules is Json, Row {

@@ -1,0 +1,133 @@
+// A proposal's institutions, staff and budget lines, and the ways that they can change.
+import json { Json }
+import sql { Row }
+import ./overhead { Category }
+import ./values { Cents, Code, Name }
+
+// Each change loads the whole proposal. These also keep every total under 2^53 cents, so that any
+// JSON reader gets it exactly.
+pub const max_institutions = 100
+pub const max_staff = 500
+pub const max_lines = 5_000
+
+pub data Details is Json, Row { title: Name, sponsor: Name, deadline: Moment }
+pub data Institution is Json, Row { name: Name, overhead: overhead.Rules }
+pub data Person is Json, Row { name: Name, institution: Code }
+
+// A person's line is spent wherever they work, so it follows them when they move.
+pub type Holder = institution(Code) | person(Code)
+pub Holder is Json
+
+// One direct cost.
+pub data Line is Json { description: Name, category: Category, amount_cents: Cents, holder: Holder }
+
+pub type Refusal =
+  | unknown_institution
+  | unknown_person
+  | unknown_line
+  | investigator_not_at_lead
+  | person_has_lines
+  | too_many_institutions
+  | too_many_staff
+  | too_many_lines
+
+// Every institution but the lead is a partner.
+pub type Proposal {
+  pub details: Details,
+  pub readonly lead: Code,
+  pub readonly lead_investigator: Code,
+  pub readonly institutions: Map<Code, Institution>,
+  pub readonly staff: Map<Code, Person>,
+  pub readonly lines: Map<Code, Line>,
+}
+  claim @institutions.has(@lead)
+  claim @staff.get(@lead_investigator) is some(investigator) and investigator.institution == @lead
+  claim every _, person in @staff { @institutions.has(person.institution) }
+  claim every _, line in @lines { line.holder.is_among(@institutions, @staff) }
+
+fn Holder.is_among(self, institutions: Map<Code, Institution>, staff: Map<Code, Person>) -> Bool {
+  match self {
+    :institution(id) => institutions.has(id)
+    :person(id) => staff.has(id)
+  }
+}
+
+pub fn Proposal.new(
+  take details: Details,
+  take lead: Code,
+  take lead_investigator: Code,
+  take institutions: Map<Code, Institution>,
+  take staff: Map<Code, Person>,
+  take lines: Map<Code, Line>,
+) -> Proposal {
+  if institutions.size > max_institutions { fail Refusal.too_many_institutions }
+  if staff.size > max_staff { fail Refusal.too_many_staff }
+  if lines.size > max_lines { fail Refusal.too_many_lines }
+
+  if not institutions.has(lead)
+      or staff.any((_, person) => not institutions.has(person.institution)) {
+    fail Refusal.unknown_institution
+  }
+
+  investigator = staff.get(lead_investigator) else fail Refusal.unknown_person
+  if investigator.institution != lead { fail Refusal.investigator_not_at_lead }
+  for _, line in lines {
+    if not line.holder.is_among(institutions, staff) { fail unknown(line.holder) }
+  }
+
+  Proposal { details, lead, lead_investigator, institutions, staff, lines }
+}
+
+table unknown(holder: Holder) -> Refusal {
+  :institution(_) => :unknown_institution
+  :person(_)      => :unknown_person
+}
+
+// Returns the institution in whose budget a line of this proposal is.
+pub fn Proposal.spender(self, line: Line) -> read Code {
+  require line.holder.is_among(@institutions, @staff)
+
+  match line.holder {
+    :institution(id) => id
+    :person(id) => @staff[id].institution
+  }
+}
+
+// Adds a partner, or replaces an institution's name and rules.
+pub fn Proposal.put_institution(edit self, id: Code, take institution: Institution) {
+  if not @institutions.has(id) and @institutions.size >= max_institutions {
+    fail Refusal.too_many_institutions
+  }
+
+  @institutions[id] = institution
+}
+
+pub fn Proposal.put_person(edit self, id: Code, take person: Person) {
+  if not @staff.has(id) and @staff.size >= max_staff { fail Refusal.too_many_staff }
+  if not @institutions.has(person.institution) { fail Refusal.unknown_institution }
+  if id == @lead_investigator and person.institution != @lead {
+    fail Refusal.investigator_not_at_lead
+  }
+
+  @staff[id] = person
+}
+
+pub fn Proposal.remove_person(edit self, id: Code) {
+  if id == @lead_investigator { fail Refusal.investigator_not_at_lead }
+  if @lines.any((_, line) => line.holder == :person(id)) { fail Refusal.person_has_lines }
+  @staff.swap_remove(id)
+}
+
+pub fn Proposal.appoint_investigator(edit self, id: Code) {
+  person = @staff.get(id) else fail Refusal.unknown_person
+  if person.institution != @lead { fail Refusal.investigator_not_at_lead }
+  @lead_investigator = id
+}
+
+pub fn Proposal.put_line(edit self, id: Code, take line: Line) {
+  if not @lines.has(id) and @lines.size >= max_lines { fail Refusal.too_many_lines }
+  if not line.holder.is_among(@institutions, @staff) { fail unknown(line.holder) }
+  @lines[id] = line
+}
+
+pub fn Proposal.remove_line(edit self, id: Code) { @lines.swap_remove(id) }
