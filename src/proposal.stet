@@ -83,6 +83,8 @@ table unknown(holder: Holder) -> Refusal {
   :person(_)      => :unknown_person
 }
 
+pub fn Proposal.partners(self) -> List<Code> { @institutions.keys().filter(id => id != @lead) }
+
 // Returns the institution in whose budget a line of this proposal is.
 pub fn Proposal.spender(self, line: Line) -> read Code {
   require line.holder.is_among(@institutions, @staff)

@@ -1,0 +1,187 @@
+// A proposal's subcontracts, overhead and total. They're never stored, so they can't be stale.
+import json { Json }
+import ./overhead { Rules }
+import ./proposal { Line, Proposal }
+import ./values { Code }
+
+// What one institution keeps for itself.
+pub data Share is Json {
+  institution: Code,
+  direct_cents: Int,
+  overhead_base_cents: Int,
+  overhead_cents: Int,
+}
+
+pub data Subcontract is Json { payer: Code, partner: Share, amount_cents: Int }
+
+pub data Budget is Json {
+  total_cents: Int,
+  direct_cents: Int,
+  overhead_cents: Int,
+  lead: Share,
+  subcontracts: List<Subcontract>,
+}
+
+pub fn Budget.of(proposal: Proposal) -> Budget {
+  // Each partner has one subcontract, from the lead, and no institution has one with itself.
+  claim result.lead.institution == proposal.lead
+  claim result.subcontracts.map(each => each.partner.institution)
+    == proposal.institutions.keys().filter(id => id != proposal.lead)
+  claim every each in result.subcontracts {
+    each.payer == proposal.lead and each.payer != each.partner.institution
+  }
+
+  // Each institution charges under its own rules, and a partner is paid all that it charges.
+  claim is_by_the_rules(
+    proposal,
+    result.lead,
+    result.subcontracts.sum(each => capped(proposal, each)),
+  )
+  claim every each in result.subcontracts {
+    is_by_the_rules(proposal, each.partner, 0)
+      and each.amount_cents == each.partner.direct_cents + each.partner.overhead_cents
+  }
+
+  // No direct cost is left out or counted twice, and the total pays everyone exactly.
+  claim result.direct_cents == proposal.lines.values().sum(line => line.amount_cents)
+  claim result.total_cents == result.direct_cents + result.overhead_cents
+  claim result.total_cents
+    == result.lead.direct_cents
+      + result.lead.overhead_cents
+      + result.subcontracts.sum(each => each.amount_cents)
+
+  lead_rules = proposal.institutions[proposal.lead].overhead
+  subcontracts = proposal.partners().map(partner => subcontract(proposal, partner))
+  covered = subcontracts.sum(each => lead_rules.covered_part(each.amount_cents))
+  lead = share(proposal, proposal.lead, covered)
+
+  proof shares_add_up(proposal, proposal.lines.values())
+  prove subcontracts.map(each => each.partner.direct_cents)
+    == proposal.partners().map(id => direct_at(proposal, proposal.lines.values(), id))
+
+  direct_cents = lead.direct_cents + subcontracts.sum(each => each.partner.direct_cents)
+  overhead_cents = lead.overhead_cents + subcontracts.sum(each => each.partner.overhead_cents)
+  Budget {
+    total_cents: direct_cents + overhead_cents,
+    direct_cents,
+    overhead_cents,
+    lead,
+    subcontracts,
+  }
+}
+
+fn subcontract(proposal: Proposal, institution: Code) -> Subcontract {
+  claim result.payer == proposal.lead and result.partner.institution == institution
+  claim is_by_the_rules(proposal, result.partner, 0)
+  claim result.amount_cents == result.partner.direct_cents + result.partner.overhead_cents
+
+  partner = share(proposal, institution, 0)
+  amount_cents = partner.direct_cents + partner.overhead_cents
+  Subcontract { payer: proposal.lead, partner, amount_cents }
+}
+
+fn share(proposal: Proposal, institution: Code, covered_subcontract_cents: Int) -> Share {
+  claim result.institution == institution
+  claim is_by_the_rules(proposal, result, covered_subcontract_cents)
+
+  rules = proposal.institutions[institution].overhead
+  var direct_cents = 0, covered_cents = 0
+  for at in 0..proposal.lines.size {
+    invariant direct_cents == direct_at(proposal, proposal.lines.values()[..at], institution)
+    invariant covered_cents
+      == covered_at(proposal, proposal.lines.values()[..at], institution, rules)
+
+    line = proposal.lines.value_at(at)
+    if proposal.spender(line) != institution { continue }
+    direct_cents += line.amount_cents
+    if rules.covers(line.category) { covered_cents += line.amount_cents }
+  }
+
+  overhead_base_cents = covered_cents + covered_subcontract_cents
+  overhead_cents = rules.charge(overhead_base_cents)
+  Share { institution, direct_cents, overhead_base_cents, overhead_cents }
+}
+
+// ## What the claims mean
+
+spec fn is_by_the_rules(proposal: Proposal, part: Share, covered_subcontract_cents: Int) -> Bool {
+  institution = proposal.institutions.get(part.institution) else return false
+  rules = institution.overhead
+  lines = proposal.lines.values()
+  covered_cents = covered_at(proposal, lines, part.institution, rules)
+  rounding = part.overhead_cents * 10_000 - part.overhead_base_cents * rules.rate_percent.units
+
+  part.direct_cents == direct_at(proposal, lines, part.institution)
+    and part.overhead_base_cents == covered_cents + covered_subcontract_cents
+    and -5_000 < rounding <= 5_000
+}
+
+spec fn capped(proposal: Proposal, paid: Subcontract) -> Int {
+  cap = proposal.institutions[proposal.lead].overhead.subcontract_cap_cents
+    else return paid.amount_cents
+  min(paid.amount_cents, cap)
+}
+
+spec fn direct_at(proposal: Proposal, lines: [Line], institution: Code) -> Int {
+  lines.sum(line => spent_at(proposal, line, institution))
+}
+
+spec fn covered_at(proposal: Proposal, lines: [Line], institution: Code, rules: Rules) -> Int {
+  lines.sum(line => {
+    if rules.excluded_categories.has(line.category) {
+      0
+    } else {
+      spent_at(proposal, line, institution)
+    }
+  })
+}
+
+spec fn spent_at(proposal: Proposal, line: Line, institution: Code) -> Int {
+  is_there = match line.holder {
+    :institution(id) => id == institution
+    :person(id) => proposal.staff.get(id) is some(person) and person.institution == institution
+  }
+
+  if is_there { line.amount_cents } else { 0 }
+}
+
+proof fn shares_add_up(proposal: Proposal, lines: [Line]) {
+  require every line in lines { proposal.lines.values().has(line) }
+  claim lines.sum(line => line.amount_cents)
+    == direct_at(proposal, lines, proposal.lead)
+      + proposal.partners().sum(id => direct_at(proposal, lines, id))
+
+  ids = proposal.institutions.keys()
+  prove every line in lines {
+    ids.sum(id => spent_at(proposal, line, id)) == line.amount_cents
+  } by {
+    is_spent_once(proposal, line)
+  }
+
+  sum_by_rows_or_columns(
+    lines,
+    ids,
+    (line, id) => spent_at(proposal, line, id),
+    line => line.amount_cents,
+    id => direct_at(proposal, lines, id),
+  )
+  one_and_the_rest(proposal, proposal.lead, id => direct_at(proposal, lines, id))
+}
+
+proof fn is_spent_once(proposal: Proposal, line: Line) {
+  require proposal.lines.values().has(line)
+  claim proposal.institutions.keys().sum(id => spent_at(proposal, line, id)) == line.amount_cents
+
+  one_and_the_rest(proposal, proposal.spender(line), id => spent_at(proposal, line, id))
+}
+
+proof fn one_and_the_rest(proposal: Proposal, one: Code, cents: fn(Code) -> Int) {
+  require proposal.institutions.has(one)
+  claim proposal.institutions.keys().sum(cents)
+    == cents(one) + proposal.institutions.keys().filter(id => id != one).sum(cents)
+
+  ids = proposal.institutions.keys()
+  if ids.find(one) is some(at) {
+    sum_differs_at(ids, at, cents, id => if id != one { cents(id) } else { 0 })
+  }
+}
