@@ -1,4 +1,6 @@
 // A proposal's institutions, staff and budget lines, and the ways that they can change.
+part rearranging
+
 import json { Json }
 import sql { Row }
 import ./overhead { Category }
@@ -27,6 +29,9 @@ pub type Refusal =
   | unknown_line
   | investigator_not_at_lead
   | person_has_lines
+  | not_a_partner
+  | own_successor
+  | line_follows_person
   | too_many_institutions
   | too_many_staff
   | too_many_lines

@@ -64,3 +64,80 @@ test "a full proposal takes nothing new, but what it has can be replaced" {
   study.put_person("di", person)
   study.put_line("sonar", cost)
 }
+
+// ## Rearranging
+
+fn Proposal.staff_at(self, institution: Str) -> Text {
+  @staff.filter((_, person) => person.institution == institution).keys().join(" ")
+}
+
+fn Proposal.lines_at(self, institution: Str) -> Text {
+  @lines.filter((_, line) => @spender(line) == institution).keys().join(" ")
+}
+
+test "a lead investigator who moves takes their own lines, and the old lead becomes a partner" {
+  var study = reef_study()
+  study.change_lead(LeadChange { new_lead: "west", lead_investigator: "ada" })
+  expect study.lead == "west" and study.partners() == ["north", "south"]
+  expect study.staff_at("west") == "ada cy" and study.lines_at("west") == "ada-pay cy-pay"
+  expect study.staff_at("north") == "ben" and study.lines_at("north") == "ben-pay sonar"
+}
+
+test "other staff and equipment can move too" {
+  var study = reef_study()
+  study.change_lead(LeadChange {
+    new_lead: "west",
+    lead_investigator: "ada",
+    moving_staff: ["di", "di"],
+    moving_lines: ["sonar"],
+  })
+
+  expect study.staff_at("west") == "ada cy di"
+  expect study.lines_at("west") == "ada-pay cy-pay di-pay sonar"
+}
+
+test "when the partner's own investigator takes over, nothing moves" {
+  var study = reef_study()
+  study.change_lead(LeadChange { new_lead: "west", lead_investigator: "cy" })
+  expect study.staff == reef_study().staff and study.lines == reef_study().lines
+}
+
+test "a lead that leaves hands everything to the new one" {
+  var study = reef_study()
+  study.change_lead(LeadChange {
+    new_lead: "west",
+    lead_investigator: "cy",
+    former_lead_leaves: true,
+  })
+
+  expect study.partners() == ["south"] and study.staff_at("west") == "ada ben cy"
+  expect study.lines_at("west") == "ada-pay ben-pay cy-pay sonar"
+}
+
+test "a partner that drops out hands everything to its successor" {
+  var study = reef_study()
+  study.withdraw(Withdrawal { partner: "south", successor: "west" })
+  expect study.partners() == ["west"] and study.staff_at("west") == "cy di"
+  expect study.lines_at("west") == "boat cy-pay di-pay"
+}
+
+test "a rearrangement that's refused says why" {
+  var study = reef_study()
+  fair = LeadChange { new_lead: "west", lead_investigator: "ada" }
+  expect study.change_lead(LeadChange { ..fair, new_lead: "north" }) fails :not_a_partner
+  expect study.change_lead(LeadChange { ..fair, new_lead: "east" }) fails :not_a_partner
+  expect study.change_lead(LeadChange { ..fair, lead_investigator: "zed" }) fails :unknown_person
+  expect study.change_lead(LeadChange { ..fair, moving_staff: ["zed"] }) fails :unknown_person
+  expect study.change_lead(LeadChange { ..fair, moving_lines: ["yacht"] }) fails :unknown_line
+  expect study.change_lead(LeadChange {
+    ..fair,
+    moving_lines: ["ben-pay"],
+  }) fails :line_follows_person
+
+  expect study.withdraw(Withdrawal { partner: "north", successor: "west" }) fails :not_a_partner
+  expect study.withdraw(Withdrawal { partner: "west", successor: "west" }) fails :own_successor
+  expect study.withdraw(Withdrawal {
+    partner: "west",
+    successor: "east",
+  }) fails :unknown_institution
+}

@@ -1,0 +1,157 @@
+// Changing the lead, and losing a partner. Both move staff and budget lines, and change no cost.
+part of proposal
+
+pub data LeadChange is Json {
+  new_lead: Code,
+  // Who leads the research afterward. They move to the new lead, unless they already work there.
+  lead_investigator: Code,
+  moving_staff: List<Code> = [],
+  // Institutions' own lines that pass to the new lead, such as equipment.
+  moving_lines: List<Code> = [],
+  // If it leaves, the new lead takes over all of its staff and lines. Otherwise it's a partner.
+  former_lead_leaves: Bool = false,
+}
+
+// The successor takes over all of the partner's staff and lines.
+pub data Withdrawal is Json { partner: Code, successor: Code }
+
+pub fn Proposal.change_lead(edit self, change: LeadChange) {
+  claim has_same_costs(old self, self)
+  claim if fails { identical(self, old self) }
+  claim succeeds
+    == ((old self).has_partner(change.new_lead)
+      and (old @staff).has(change.lead_investigator)
+      and change.moving_staff.all(id => (old @staff).has(id))
+      and change.moving_lines.all(id => (old @lines).get(id)?.holder is some(:institution(_))))
+  claim if succeeds {
+    @lead == change.new_lead and @lead_investigator == change.lead_investigator
+  }
+
+  // Every institution stays, under the same rules, unless it was asked to leave.
+  claim if succeeds {
+    every id: Code {
+      if leaves(old self, change, id) {
+        not @institutions.has(id)
+      } else {
+        @institutions.get(id) == (old @institutions).get(id)
+      }
+    }
+  }
+
+  // Just those people and lines move that were asked to, or whose institution leaves.
+  claim if succeeds {
+    every id, person in old @staff {
+      moves = id == change.lead_investigator
+        or change.moving_staff.has(id)
+        or leaves(old self, change, person.institution)
+      @staff.get(id) == if moves { Person { ..person, institution: @lead } } else { person }
+    }
+  }
+
+  claim if succeeds {
+    every id, line in old @lines {
+      moves = change.moving_lines.has(id)
+        or (line.holder is :institution(holder) and leaves(old self, change, holder))
+      @lines.get(id) == if moves { Line { ..line, holder: :institution(@lead) } } else { line }
+    }
+  }
+
+  if not @has_partner(change.new_lead) { fail Refusal.not_a_partner }
+  if not @staff.has(change.lead_investigator) or change.moving_staff.any(id => not @staff.has(id)) {
+    fail Refusal.unknown_person
+  }
+
+  for id in change.moving_lines {
+    line = @lines.get(id) else fail Refusal.unknown_line
+    if line.holder is :person(_) { fail Refusal.line_follows_person }
+  }
+
+  (moving_staff, moving_lines) = (Set.of(change.moving_staff), Set.of(change.moving_lines))
+  former_lead = replace(edit @lead, change.new_lead)
+  @lead_investigator = change.lead_investigator
+
+  move_staff(edit @staff, change.new_lead, (id, person) => {
+    id == change.lead_investigator
+      or moving_staff.has(id)
+      or (change.former_lead_leaves and person.institution == former_lead)
+  })
+
+  move_lines(edit @lines, change.new_lead, (id, line) => {
+    moving_lines.has(id) or (change.former_lead_leaves and line.holder == :institution(former_lead))
+  })
+
+  if change.former_lead_leaves { @institutions.retain((id, _) => id != former_lead) }
+}
+
+pub fn Proposal.withdraw(edit self, withdrawal: Withdrawal) {
+  claim has_same_costs(old self, self)
+  claim if fails { identical(self, old self) }
+  claim succeeds
+    == ((old self).has_partner(withdrawal.partner)
+      and (old @institutions).has(withdrawal.successor)
+      and withdrawal.successor != withdrawal.partner)
+  claim @lead == old @lead and @lead_investigator == old @lead_investigator
+  claim if succeeds {
+    every id: Code {
+      if id == withdrawal.partner {
+        not @institutions.has(id)
+      } else {
+        @institutions.get(id) == (old @institutions).get(id)
+      }
+    }
+  }
+
+  // The partner's people and lines go to its successor, and no others move.
+  claim if succeeds {
+    every id, person in old @staff {
+      moves = person.institution == withdrawal.partner
+      @staff.get(id)
+        == if moves { Person { ..person, institution: withdrawal.successor } } else { person }
+    }
+  }
+
+  claim if succeeds {
+    every id, line in old @lines {
+      moves = line.holder == :institution(withdrawal.partner)
+      @lines.get(id)
+        == if moves { Line { ..line, holder: :institution(withdrawal.successor) } } else { line }
+    }
+  }
+
+  Withdrawal { partner, successor } = withdrawal
+  if not @has_partner(partner) { fail Refusal.not_a_partner }
+  if not @institutions.has(successor) { fail Refusal.unknown_institution }
+  if successor == partner { fail Refusal.own_successor }
+
+  move_staff(edit @staff, successor, (_, person) => person.institution == partner)
+  move_lines(edit @lines, successor, (_, line) => line.holder == :institution(partner))
+  @institutions.retain((id, _) => id != partner)
+}
+
+pub fn Proposal.has_partner(self, id: Code) -> Bool { @institutions.has(id) and id != @lead }
+
+fn move_staff(edit staff: Map<Code, Person>, to: Code, moves: fn(Code, Person) -> Bool) {
+  for id, edit person in staff {
+    if moves(id, person) { person.institution = to }
+  }
+}
+
+fn move_lines(edit lines: Map<Code, Line>, to: Code, moves: fn(Code, Line) -> Bool) {
+  for id, edit line in lines {
+    if moves(id, line) { line.holder = :institution(to) }
+  }
+}
+
+// No line is added or lost, nothing about one differs but its holder, and the sum is the same.
+pub spec fn has_same_costs(before: Proposal, after: Proposal) -> Bool {
+  after.lines.keys() == before.lines.keys()
+    and every id, line in after.lines {
+      before.lines.get(id) is some(was) and line == Line { ..was, holder: line.holder }
+    }
+    and after.lines.values().sum(line => line.amount_cents)
+      == before.lines.values().sum(line => line.amount_cents)
+}
+
+spec fn leaves(before: Proposal, change: LeadChange, institution: Code) -> Bool {
+  change.former_lead_leaves and institution == before.lead
+}
