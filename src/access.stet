@@ -4,7 +4,8 @@
 import keys
 import sql { Row }
 import server/auth
-import server/http { Staff }
+import server/http { SignedIn, Staff }
+import server/row_ids
 import server/tables
 
 // In order of rank, since the library knows a role by its number.
@@ -12,6 +13,7 @@ pub type Role = office | admin
 
 // The library calls its highest role "staff", which here would mean a proposal's researchers.
 pub type Admin = Staff<Text>
+pub type Office = SignedIn<Text>
 
 // The first migration reserves this row of the offices for the admin.
 const admin_id: Str = "1"
@@ -43,4 +45,60 @@ Offices is tables.OfMember {
 
 pub fn offices(admin: Admin) -> sql.Writable<Offices, sql.Everyone> {
   Offices.whole().for_staff(admin)
+}
+
+pub type Proposals {}
+
+Proposals is tables.OfMember {
+  name = "proposal"
+  member_column = "office_id"
+  fixed = ["office_id"]
+}
+
+pub Proposals is row_ids.Table {
+  Key = Int
+  fn column() -> row_ids.Column { Proposals.whole().ids_in("id") }
+}
+
+pub type ProposalId = row_ids.Id<Proposals>
+
+pub fn proposals(office: Office) -> sql.Writable<Proposals> { Proposals.writable(office.owner()) }
+
+pub type Institutions {}
+
+Institutions is tables.OfParent {
+  Parent = Proposals
+  name = "institution"
+  parent_column = "proposal_id"
+  fixed = ["proposal_id"]
+}
+
+pub fn institutions(office: Office, id: ProposalId) -> sql.Writable<Institutions> {
+  Institutions.under(Proposals.as_parents(office.owner())).writable().under_parent(id)
+}
+
+pub type People {}
+
+People is tables.OfParent {
+  Parent = Proposals
+  name = "person"
+  parent_column = "proposal_id"
+  fixed = ["proposal_id"]
+}
+
+pub fn people(office: Office, id: ProposalId) -> sql.Writable<People> {
+  People.under(Proposals.as_parents(office.owner())).writable().under_parent(id)
+}
+
+pub type Lines {}
+
+Lines is tables.OfParent {
+  Parent = Proposals
+  name = "budget_line"
+  parent_column = "proposal_id"
+  fixed = ["proposal_id"]
+}
+
+pub fn lines(office: Office, id: ProposalId) -> sql.Writable<Lines> {
+  Lines.under(Proposals.as_parents(office.owner())).writable().under_parent(id)
 }

@@ -2,7 +2,7 @@
 import json
 import keys { FakeKeys }
 import server/db { Schema }
-import server/scenarios { TestClient, anonymous, as_user }
+import server/scenarios { Reply, TestClient, anonymous, as_user, kill, start }
 import server/test_db
 
 with scenarios
@@ -35,5 +35,66 @@ test "only the admin adds offices and hands out tokens, and a new token ends the
     expect office.post("/offices/2/token", "").status() == 403
     expect admin().post("/offices/2/token", "").status() == 201
     expect office.post("/offices/2/token", "").status() == 401
+  })
+}
+
+// ## Proposals
+
+// It has the same people and costs as the proposal in samples.tests.
+const reef_study: Str = embed "../examples/reef-study.json"
+
+// Returns the new proposal's path.
+fn add_study(office: TestClient, body: Str = reef_study) -> Text {
+  "/proposals/{office.post("/proposals", body).int_at("id")}"
+}
+
+fn refusal(reply: Reply) -> Text { "{reply.status()} {reply.text_at("code")}" }
+
+test "a proposal outlasts a restart just as it was entered, until it's deleted" {
+  with_server(() => {
+    office = add_office("north")
+    created = office.post("/proposals", reef_study)
+    expect created.status() == 201 and created.int_at("budget.total_cents") == 359_500_00
+    path = "/proposals/{created.int_at("id")}"
+
+    kill()
+    start([])
+    expect office.get(path).body == created.body
+    expect office.get("/proposals").text_at("items.0.title") == "Reef study"
+
+    expect office.delete(path).status() == 204
+    expect office.get(path).status() == 404 and office.delete(path).status() == 404
+    expect test_db.rows("select id from person").is_empty()
+  })
+}
+
+test "a proposal that breaks a rule isn't saved" {
+  with_server(() => {
+    office = add_office("north")
+    for (right, wrong, code) in [
+      (`"lead": "north"`, `"lead": "east"`, "unknown_institution"),
+      (`"lead": "north"`, `"lead": "west"`, "investigator_not_at_lead"),
+      (`"person": "di"`, `"person": "zed"`, "unknown_person"),
+      ("2099-", "2026-", "past_deadline"),
+    ] {
+      expect refusal(office.post("/proposals", reef_study.replace(right, wrong))) == "409 {code}"
+    }
+
+    for (right, wrong) in [
+      (`"lead": "north"`, `"lead": "north", "lead": "west"`),
+      (`"boat":`, `"sonar":`),  // Keeping either line of the two would lose a cost.
+      (`"boat":`, `"Boat":`),
+      ("3000000", "-1"),
+      ("3000000", "0.5"),
+      ("3000000", "100000000001"),
+      (`"rate_percent": 20`, `"rate_percent": -1`),
+      (`"rate_percent": 20`, `"rate_percent": 20.001`),
+      (`"rate_percent": 20`, `"rate_percent": 300.01`),
+      ("Sonar", `So\u0000nar`),
+    ] {
+      expect office.post("/proposals", reef_study.replace(right, wrong)).status() == 400
+    }
+
+    expect office.get("/proposals").int_at("items.size") == 0
   })
 }

@@ -1,0 +1,23 @@
+// What a client is told when a proposal refuses a change.
+import error
+import ./proposal { Refusal, max_institutions, max_lines, max_staff }
+
+pub fn explained(refusal: Refusal) -> error.Error {
+  error.conflict(sentence(refusal), code: "{refusal}")
+}
+
+fn sentence(refusal: Refusal) -> error.Sentence {
+  match refusal {
+    :unknown_institution => "An institution that's named isn't in the proposal."
+    :unknown_person => "A person who's named isn't on the proposal's staff."
+    :unknown_line => "A budget line that's named isn't in the proposal."
+    :investigator_not_at_lead => "The lead investigator has to be on the lead institution's staff."
+    :person_has_lines => "Reassign or remove that person's budget lines first."
+    :not_a_partner => "That institution is the lead, or isn't in the proposal."
+    :own_successor => "A partner's work has to pass to another institution."
+    :line_follows_person => "A person's budget line only moves with that person."
+    :too_many_institutions => "A proposal can have {max_institutions} institutions at most."
+    :too_many_staff => "A proposal can have {max_staff} staff at most."
+    :too_many_lines => "A proposal can have {max_lines} budget lines at most."
+  }
+}

@@ -1,0 +1,53 @@
+// The routes for an office's proposals. Another office's gets 404, as if it didn't exist.
+import json { Json }
+import server/db { Page, Tx }
+import server/http { Created }
+import server/owned
+import server/verbs { Verbs }
+import ./access { Office, ProposalId }
+import ./dossier { Dossier }
+import ./proposal { Details, Institution, Line, Person, Proposal }
+import ./refusals { explained }
+import ./storage { Summary }
+import ./values { Code, Name }
+import ./views { ProposalView }
+
+pub fn add_routes(edit router: http.Router<Text>) {
+  router.with(http.Options { max_body: 10 << 20 }, group => group.change("POST /proposals", create))
+  router.query("GET /proposals", list)
+  router.query("GET /proposals/:id", show)
+  router.change("DELETE /proposals/:id", remove)
+}
+
+data NewProposal is Json {
+  title: Name,
+  sponsor: Name,
+  deadline: Moment,
+  lead: Code,
+  lead_investigator: Code,
+  institutions: Map<Code, Institution>,
+  staff: Map<Code, Person>,
+  lines: Map<Code, Line> = Map(),
+}
+
+fn create(office: Office, edit tx: Tx, new: NewProposal) -> Created<ProposalView> {
+  details = Details { title: new.title, sponsor: new.sponsor, deadline: new.deadline }
+  proposal = Proposal(
+    details, new.lead, new.lead_investigator, new.institutions, new.staff, new.lines,
+  ) catch refusal {
+    fail explained(refusal)
+  }
+
+  dossier = Dossier(proposal)
+  Created(ProposalView.of(storage.add(edit tx, office, dossier), dossier))
+}
+
+fn list(office: Office, edit tx: Tx, paging: owned.Wanted<100>) -> Page<Summary> {
+  storage.page(edit tx, office, paging.page())
+}
+
+fn show(office: Office, edit tx: Tx, id: ProposalId) -> ProposalView {
+  ProposalView.of(id, storage.find(edit tx, office, id))
+}
+
+fn remove(office: Office, edit tx: Tx, id: ProposalId) { storage.remove(edit tx, office, id) }
