@@ -102,3 +102,20 @@ Lines is tables.OfParent {
 pub fn lines(office: Office, id: ProposalId) -> sql.Writable<Lines> {
   Lines.under(Proposals.as_parents(office.owner())).writable().under_parent(id)
 }
+
+pub type Letters {}
+
+Letters is tables.OfParent {
+  Parent = Proposals
+  name = "letter"
+  parent_column = "proposal_id"
+  fixed = ["proposal_id"]
+
+  // A void letter outlives its recipient. A signer may be in either of two tables, so it's
+  // `Dossier.new`, and not a foreign key, that drops the letter of one who has left.
+  outlives = ["signer", "recipient"]
+}
+
+pub fn letters(office: Office, id: ProposalId) -> sql.Writable<Letters> {
+  Letters.under(Proposals.as_parents(office.owner())).writable().under_parent(id)
+}

@@ -73,5 +73,22 @@ pub Migrations is db.Schema {
           initially deferred
         """,
     ),
+    // A void letter may name a recipient that has left the proposal, so that has no foreign key.
+    db.step(
+      "create_letter",
+      """
+        create table letter (
+          proposal_id bigint not null references proposal on delete cascade,
+          id text not null,
+          signer text not null,
+          signer_name text not null,
+          role text not null,
+          recipient text,
+          recipient_name text not null,
+          amount_cents bigint not null check (amount_cents >= 0),
+          is_void boolean not null,
+          primary key (proposal_id, id))
+        """,
+    ),
   ]
 }

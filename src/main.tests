@@ -98,3 +98,38 @@ test "a proposal that breaks a rule isn't saved" {
     expect office.get("/proposals").int_at("items.size") == 0
   })
 }
+
+// ## Letters
+
+// Records each letter that has never been signed.
+fn sign_all(office: TestClient, path: Str) {
+  shown = office.get(path)
+  for at in 0..shown.int_at("letters.unsigned.size") {
+    expect office.post("{path}/letters", shown.json_at("letters.unsigned.{at}")).status() == 204
+  }
+}
+
+// Returns one field of each item in a reply's list.
+fn listed(reply: Reply, list: Str, field: Str) -> Text {
+  List.filled_by(reply.int_at("{list}.size"), at => reply.text_at("{list}.{at}.{field}")).join(" ")
+}
+
+test "a letter is recorded only with the terms that the proposal needs" {
+  with_server(() => {
+    office = add_office("north")
+    (path, other_path) = (add_study(office), add_study(office))
+    letter = office.get(path).json_at("letters.unsigned.1")
+    for (right, wrong) in [("1800000", "1800001"), ("partner", "lead"), (`"north"`, `"west"`)] {
+      expect refusal(office.post("{path}/letters", letter.replace(right, wrong)))
+        == "409 outdated_letter"
+    }
+
+    for _ in 0..2 { expect office.post("{path}/letters", letter).status() == 204 }
+    expect listed(office.get(path), "letters.valid", "signer") == "south"
+
+    sign_all(office, path)
+    expect listed(office.get(path), "letters.valid", "signer") == "north south west ada ben cy di"
+    expect office.get(path).int_at("letters.unsigned.size") == 0
+    expect office.get(other_path).int_at("letters.valid.size") == 0
+  })
+}

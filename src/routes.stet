@@ -1,4 +1,5 @@
 // The routes for an office's proposals. Another office's gets 404, as if it didn't exist.
+import error
 import json { Json }
 import server/db { Page, Tx }
 import server/http { Created }
@@ -6,6 +7,7 @@ import server/owned
 import server/verbs { Verbs }
 import ./access { Office, ProposalId }
 import ./dossier { Dossier }
+import ./letters { Terms }
 import ./proposal { Details, Institution, Line, Person, Proposal }
 import ./refusals { explained }
 import ./storage { Summary }
@@ -17,6 +19,7 @@ pub fn add_routes(edit router: http.Router<Text>) {
   router.query("GET /proposals", list)
   router.query("GET /proposals/:id", show)
   router.change("DELETE /proposals/:id", remove)
+  router.change("POST /proposals/:id/letters", record_letter)
 }
 
 data NewProposal is Json {
@@ -51,3 +54,14 @@ fn show(office: Office, edit tx: Tx, id: ProposalId) -> ProposalView {
 }
 
 fn remove(office: Office, edit tx: Tx, id: ProposalId) { storage.remove(edit tx, office, id) }
+
+fn record_letter(office: Office, edit tx: Tx, id: ProposalId, terms: Terms) {
+  _ = storage.update(edit tx, office, id, dossier => {
+    var signed = copy dossier
+    signed.sign(terms) catch _ {
+      fail error.conflict("The proposal needs no letter with those terms.", code: "outdated_letter")
+    }
+
+    signed
+  })
+}

@@ -6,6 +6,7 @@ import server/db { Page, Tx }
 import server/row
 import ./access { Office, ProposalId }
 import ./dossier { Dossier }
+import ./letters { Terms }
 import ./overhead { Category }
 import ./proposal { Details, Holder, Institution, Line, Person, Proposal }
 import ./values { Cents, Code, Name }
@@ -18,6 +19,12 @@ pub data Summary is Json, Row {
   deadline: Moment,
   lead: Code,
   lead_investigator: Code,
+}
+
+fn Summary.of(id: ProposalId, proposal: Proposal) -> Summary {
+  Proposal { details, lead, lead_investigator, .. } = proposal
+  Details { title, sponsor, deadline } = details
+  Summary { id, title, sponsor, deadline, lead, lead_investigator }
 }
 
 pub fn page(edit tx: Tx, office: Office, wanted: db.PageRequest) -> Page<Summary> {
@@ -42,10 +49,30 @@ pub fn add(edit tx: Tx, office: Office, dossier: Dossier) -> ProposalId {
   id
 }
 
+pub data Revision { before: Dossier, after: Dossier }
+
+// Changes to one proposal take turns, because its row is locked before the others are read.
+pub fn update(
+  edit tx: Tx,
+  office: Office,
+  id: ProposalId,
+  change: fn(Dossier) -> Dossier fails error.Error,
+) -> Revision {
+  summary = error.found(tx.find_for_update<Summary>(access.proposals(office), id))
+  before = load(edit tx, office, summary)
+  after = change(before)
+  check_deadline(after)
+
+  tx.save(access.proposals(office), summary, Summary.of(id, after.proposal))
+  save_children(edit tx, office, id, Children.of(before), Children.of(after))
+  Revision { before, after }
+}
+
 pub fn remove(edit tx: Tx, office: Office, id: ProposalId) {
   tx.must_change("delete from {access.proposals(office)} where id = {id}")
 }
 
+// This is given the dossier as it would be saved, so that a late proposal can get an extension.
 fn check_deadline(dossier: Dossier) {
   if Clock.now() >= dossier.proposal.details.deadline {
     fail error.conflict("The proposal's deadline has passed.", code: "past_deadline")
@@ -55,9 +82,10 @@ fn check_deadline(dossier: Dossier) {
 fn load(edit tx: Tx, office: Office, summary: Summary) -> Dossier {
   Summary { id, title, sponsor, deadline, lead, lead_investigator } = summary
   institutions =
-    tx.all<Keyed<Institution>>("select * from {access.institutions(office, id)} order by id")
-  people = tx.all<Keyed<Person>>("select * from {access.people(office, id)} order by id")
-  lines = tx.all<Keyed<LineRow>>("select * from {access.lines(office, id)} order by id")
+    tx.all<Keyed<Code, Institution>>("select * from {access.institutions(office, id)} order by id")
+  people = tx.all<Keyed<Code, Person>>("select * from {access.people(office, id)} order by id")
+  lines = tx.all<Keyed<Code, LineRow>>("select * from {access.lines(office, id)} order by id")
+  letters = tx.all<LetterRow>("select * from {access.letters(office, id)} order by id")
 
   proposal = Proposal(
     Details { title, sponsor, deadline },
@@ -70,13 +98,15 @@ fn load(edit tx: Tx, office: Office, summary: Summary) -> Dossier {
     fail error.new(500, "a stored proposal breaks a rule: {refusal}")
   }
 
-  Dossier(proposal)
+  signed = letters.filter(each => not each.is_void).map(each => each.terms)
+  voided = letters.filter(each => each.is_void).map(each => each.terms)
+  Dossier(proposal, signed, voided)
 }
 
 // ## The rows under a proposal
 
-data Keyed<T> { id: Code, value: T }
-Keyed<T: Row> is Row
+data Keyed<K, V> { id: K, value: V }
+Keyed<K: Row, V: Row> is Row
 
 data LineRow is Row {
   description: Name,
@@ -104,17 +134,30 @@ fn LineRow.line(self) -> Line {
   Line { description: @description, category: @category, amount_cents: @amount_cents, holder }
 }
 
+data LetterRow is Row { terms: Terms, is_void: Bool }
+
+// Each signer has one row at most.
+fn LetterRow.id(self) -> Text {
+  kind = if @terms.role.is_person { "person" } else { "institution" }
+  "{kind}/{@terms.signer}"
+}
+
 data Children {
   institutions: Map<Code, Institution> = Map(),
   people: Map<Code, Person> = Map(),
   lines: Map<Code, LineRow> = Map(),
+  letters: Map<Text, LetterRow> = Map(),
 }
 
 fn Children.of(dossier: Dossier) -> Children {
+  letters = dossier.valid.map(terms => LetterRow { terms, is_void: false })
+    + dossier.void.map(terms => LetterRow { terms, is_void: true })
+
   Children {
     institutions: dossier.proposal.institutions,
     people: dossier.proposal.staff,
     lines: Map.of_pairs(dossier.proposal.lines.map((id, line) => (id, LineRow.of(line)))),
+    letters: Map.of(letters, letter => (letter.id(), letter)),
   }
 }
 
@@ -122,14 +165,15 @@ fn save_children(edit tx: Tx, office: Office, id: ProposalId, before: Children, 
   save_rows(edit tx, access.institutions(office, id), before.institutions, after.institutions)
   save_rows(edit tx, access.people(office, id), before.people, after.people)
   save_rows(edit tx, access.lines(office, id), before.lines, after.lines)
+  save_rows(edit tx, access.letters(office, id), before.letters, after.letters)
 }
 
 // Replaces just the rows that differ, in two statements at most.
-fn save_rows<T: sql.Named, R: Row + Equal + Copy + Owned>(
+fn save_rows<T: sql.Named, K: Row + Key + Copy + Owned + sql.Param, R: Row + Equal + Copy + Owned>(
   edit tx: Tx,
   rows: sql.Writable<T>,
-  before: Map<Code, R>,
-  after: Map<Code, R>,
+  before: Map<K, R>,
+  after: Map<K, R>,
 ) {
   stale = before.filter((id, value) => after.get(id) != value).keys()
   if not stale.is_empty() { tx.execute("delete from {rows} where id = any({stale})") }

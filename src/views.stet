@@ -4,6 +4,7 @@ import server/row_ids
 import ./access { ProposalId }
 import ./budget { Budget }
 import ./dossier { Dossier }
+import ./letters { Difference, Terms }
 import ./proposal { Details, Institution, Line, Person, Proposal }
 import ./values { Code, Name }
 
@@ -18,6 +19,7 @@ pub data ProposalView is Json {
   staff: Map<Code, Person>,
   lines: Map<Code, Line>,
   budget: Budget,
+  letters: Checklist,
 }
 
 // These are parts of the proposal, so its id decides whether a retry may be shown them again.
@@ -26,6 +28,7 @@ pub ProposalView is row_ids.Searchable {
   skip staff
   skip lines
   skip budget
+  skip letters
 }
 
 pub fn ProposalView.of(id: ProposalId, dossier: Dossier) -> ProposalView {
@@ -42,5 +45,31 @@ pub fn ProposalView.of(id: ProposalId, dossier: Dossier) -> ProposalView {
     staff,
     lines,
     budget: dossier.budget,
+    letters: Checklist.of(dossier),
   }
+}
+
+// Each letter that the proposal needs is in one of these lists.
+pub data Checklist is Json {
+  sign_again: List<Renewal> = [],
+  unsigned: List<Terms> = [],
+  valid: List<Terms> = [],
+}
+
+// `changed` is empty if the change that voided the earlier letter has since been undone.
+pub data Renewal is Json { letter: Terms, replaces: Terms, changed: List<Difference> }
+
+fn Checklist.of(dossier: Dossier) -> Checklist {
+  var checklist = Checklist {}
+  for letter in dossier.required {
+    if dossier.valid.has(letter) {
+      checklist.valid.push(letter)
+    } else if dossier.replaced_by(letter) is some(replaces) {
+      checklist.sign_again.push(Renewal { letter, replaces, changed: letter.differences(replaces) })
+    } else {
+      checklist.unsigned.push(letter)
+    }
+  }
+
+  checklist
 }
