@@ -33,7 +33,7 @@ pub fn Dossier.new(take proposal: Proposal, signed: [Terms] = [], voided: [Terms
 
   var void = signed.filter(terms => not required.has(terms))
   void.extend(voided)
-  void.retain(terms => required.any(wanted => wanted.has_same_signer(terms)))
+  void.retain(terms => terms.has_signer_among(required))
   Dossier { proposal, budget, required, valid, void }
 }
 

@@ -34,6 +34,10 @@ pub fn Terms.has_same_signer(self, other: Terms) -> Bool {
   @signer == other.signer and @role.is_person == other.role.is_person
 }
 
+pub fn Terms.has_signer_among(self, others: [Terms]) -> Bool {
+  others.any(other => @has_same_signer(other))
+}
+
 pub type Difference = signer_name | role | recipient | amount
 pub Difference is Json
 

@@ -9,6 +9,7 @@ import server/config
 import server/db { Db, Tx }
 import server/http
 import ./access { Role }
+import ./changes
 import ./database
 import ./offices
 import ./routes
@@ -16,6 +17,7 @@ import ./routes
 fn add_routes(edit router: http.Router<Text>) {
   offices.add_routes(edit router)
   routes.add_routes(edit router)
+  changes.add_routes(edit router)
   router.health("/healthz", () => true)
 }
 

@@ -68,6 +68,19 @@ pub fn update(
   Revision { before, after }
 }
 
+// Like `update`, but saves nothing.
+pub fn preview(
+  edit tx: Tx,
+  office: Office,
+  id: ProposalId,
+  change: fn(Dossier) -> Dossier fails error.Error,
+) -> Revision {
+  before = find(edit tx, office, id)
+  after = change(before)
+  check_deadline(after)
+  Revision { before, after }
+}
+
 pub fn remove(edit tx: Tx, office: Office, id: ProposalId) {
   tx.must_change("delete from {access.proposals(office)} where id = {id}")
 }

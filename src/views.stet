@@ -6,6 +6,7 @@ import ./budget { Budget }
 import ./dossier { Dossier }
 import ./letters { Difference, Terms }
 import ./proposal { Details, Institution, Line, Person, Proposal }
+import ./storage { Revision }
 import ./values { Code, Name }
 
 pub data ProposalView is Json {
@@ -72,4 +73,58 @@ fn Checklist.of(dossier: Dossier) -> Checklist {
   }
 
   checklist
+}
+
+// What a change did, or would do.
+pub data Report is Json {
+  id: ProposalId,
+  previous_total_cents: Int,
+  budget: Budget,
+  moved_staff: List<Move>,
+  moved_lines: List<Move>,
+  letters: Checklist,
+  // Letters that were valid, and whose signers have left the proposal.
+  released_letters: List<Terms>,
+}
+
+pub Report is row_ids.Searchable {
+  skip budget
+  skip moved_staff
+  skip moved_lines
+  skip letters
+  skip released_letters
+}
+
+// A person or a line, and the institutions that it moved between.
+pub data Move is Json { id: Code, from: Code, to: Code }
+
+pub fn Report.of(id: ProposalId, revision: Revision) -> Report {
+  Revision { before, after } = revision
+  Report {
+    id,
+    previous_total_cents: before.budget.total_cents,
+    budget: after.budget,
+    moved_staff: staff_moves(before.proposal, after.proposal),
+    moved_lines: line_moves(before.proposal, after.proposal),
+    letters: Checklist.of(after),
+    released_letters: before.valid.filter(terms => not terms.has_signer_among(after.required)),
+  }
+}
+
+fn staff_moves(before: Proposal, after: Proposal) -> List<Move> {
+  after.staff.filter_map((id, person) => {
+    was = try before.staff.get(id)
+    Move.between(id, was.institution, person.institution)
+  })
+}
+
+fn line_moves(before: Proposal, after: Proposal) -> List<Move> {
+  after.lines.filter_map((id, line) => {
+    was = try before.lines.get(id)
+    Move.between(id, before.spender(was), after.spender(line))
+  })
+}
+
+fn Move.between(id: Code, from: Code, to: Code) -> Move? {
+  if from == to { none } else { Move { id, from, to } }
 }
