@@ -1,12 +1,14 @@
 // The routes that change a proposal. Each replies with the new total and the letters to sign.
+import json { Json }
 import server/db { Tx }
 import server/http
 import server/verbs { Verbs }
 import ./access { Office, ProposalId }
 import ./dossier { Dossier }
-import ./proposal { LeadChange, Proposal, Refusal, Withdrawal }
+import ./proposal { Details, Institution, LeadChange, Line, Person, Proposal, Refusal, Withdrawal }
 import ./refusals { explained }
 import ./storage
+import ./values { Code }
 import ./views { Report }
 
 pub fn add_routes(edit router: http.Router<Text>) {
@@ -16,6 +18,14 @@ pub fn add_routes(edit router: http.Router<Text>) {
   router.query("POST /proposals/:id/lead-change/preview", preview_lead_change)
   router.change("POST /proposals/:id/withdrawal", withdraw)
   router.query("POST /proposals/:id/withdrawal/preview", preview_withdrawal)
+
+  router.change("PATCH /proposals/:id", edit_details)
+  router.change("PUT /proposals/:id/lead-investigator", appoint_investigator)
+  router.change("PUT /proposals/:id/institutions/:code", put_institution)
+  router.change("PUT /proposals/:id/staff/:code", put_person)
+  router.change("DELETE /proposals/:id/staff/:code", remove_person)
+  router.change("PUT /proposals/:id/lines/:code", put_line)
+  router.change("DELETE /proposals/:id/lines/:code", remove_line)
 }
 
 fn apply(
@@ -63,4 +73,45 @@ fn preview_withdrawal(
   withdrawal: Withdrawal,
 ) -> Report {
   preview(edit tx, office, id, draft => draft.withdraw(withdrawal))
+}
+
+// ## Editing
+
+fn edit_details(office: Office, edit tx: Tx, id: ProposalId, patch: http.Patch<Details>) -> Report {
+  Report.of(id, storage.update(edit tx, office, id, dossier => {
+    details = patch.applied_to(dossier.proposal.details)
+    revised(dossier, draft => draft.details = details)
+  }))
+}
+
+data Appointment is Json { person: Code }
+
+fn appoint_investigator(office: Office, edit tx: Tx, id: ProposalId, new: Appointment) -> Report {
+  apply(edit tx, office, id, draft => draft.appoint_investigator(new.person))
+}
+
+fn put_institution(
+  office: Office,
+  edit tx: Tx,
+  id: ProposalId,
+  code: Code,
+  new: Institution,
+) -> Report {
+  apply(edit tx, office, id, draft => draft.put_institution(code, new))
+}
+
+fn put_person(office: Office, edit tx: Tx, id: ProposalId, code: Code, new: Person) -> Report {
+  apply(edit tx, office, id, draft => draft.put_person(code, new))
+}
+
+fn remove_person(office: Office, edit tx: Tx, id: ProposalId, code: Code) -> Report {
+  apply(edit tx, office, id, draft => draft.remove_person(code))
+}
+
+fn put_line(office: Office, edit tx: Tx, id: ProposalId, code: Code, new: Line) -> Report {
+  apply(edit tx, office, id, draft => draft.put_line(code, new))
+}
+
+fn remove_line(office: Office, edit tx: Tx, id: ProposalId, code: Code) -> Report {
+  apply(edit tx, office, id, draft => draft.remove_line(code))
 }

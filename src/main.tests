@@ -2,7 +2,7 @@
 import json
 import keys { FakeKeys }
 import server/db { Schema }
-import server/scenarios { Reply, TestClient, anonymous, as_user, kill, start }
+import server/scenarios { Reply, TestClient, anonymous, as_user, kill, start, wait }
 import server/test_db
 
 with scenarios
@@ -222,5 +222,92 @@ test "a preview reports just what the change would, and saves nothing" {
       expect refusal(office.post("{path}/{route}/preview", body)) == "409 not_a_partner"
       expect refusal(office.post("{path}/{route}", body)) == "409 not_a_partner"
     }
+  })
+}
+
+// ## Editing
+
+fn supplies(cents: Int, holder: Str = `{"institution":"north"}`) -> Text {
+  `{"description":"Nets","category":"supplies","amount_cents":CENTS,"holder":HOLDER}`
+    .replace("CENTS", "{cents}")
+    .replace("HOLDER", holder)
+}
+
+test "a lead investigator can move to an institution that's new to the proposal" {
+  with_server(() => {
+    office = add_office("north")
+    path = add_study(office)
+    east = `{"name":"East","overhead":{"rate_percent":10.25,"subcontract_cap_cents":0}}`
+    expect office.put("{path}/institutions/east", east).status() == 200
+
+    report = office.post("{path}/lead-change", ada_moves_west.replace("west", "east"))
+    expect report.int_at("budget.lead.overhead_cents") == 10_250_00
+    expect listed(report, "budget.subcontracts", "partner.institution") == "north south west"
+  })
+}
+
+test "every kind of edit voids just the letters whose terms it changes" {
+  with_server(() => {
+    office = add_office("north")
+    for (method, route, body, signers) in [
+      ("PATCH", "", `{"title":"Lagoon study"}`, ""),
+      ("PATCH", "", `{"sponsor":"Coast Fund"}`, "north"),
+      ("PUT", "/lead-investigator", `{"person":"ben"}`, "ada ben"),
+      (
+        "PUT",
+        "/institutions/south",
+        `{"name":"South College","overhead":{"rate_percent":21}}`,
+        "north south",
+      ),
+      ("PUT", "/staff/di", `{"name":"Di","institution":"west"}`, "north south west di"),
+      ("PUT", "/lines/nets", supplies(1, `{"person":"cy"}`), "north west cy"),
+      ("DELETE", "/lines/sonar", "", "north"),
+    ] {
+      path = add_study(office)
+      sign_all(office, path)
+      report = office.call(method, "{path}{route}", body)
+      expect listed(report, "letters.sign_again", "letter.signer") == signers
+      expect office.get(path).json_at("letters") == report.json_at("letters")
+    }
+  })
+}
+
+test "a person is removed only once their lines are, and a misspelled id is refused" {
+  with_server(() => {
+    office = add_office("north")
+    path = add_study(office)
+    expect refusal(office.delete("{path}/staff/ben")) == "409 person_has_lines"
+    expect refusal(office.delete("{path}/lines/ben-pya")) == "409 unknown_line"
+    expect office.delete("{path}/lines/ben-pay").int_at("budget.direct_cents") == 195_000_00
+    expect office.delete("{path}/staff/ben").status() == 200
+    expect refusal(office.delete("{path}/staff/ben")) == "409 unknown_person"
+  })
+}
+
+test "nothing changes after the deadline, until it's extended" {
+  with_server(() => {
+    office = add_office("north")
+    path = add_study(office)
+    deadline = Clock.now() + 1h
+    expect office.patch(path, json.object().put("deadline", "{deadline}").finish()).status() == 200
+
+    wait(deadline - Clock.now() - 1s)
+    expect office.put("{path}/lines/nets", supplies(1)).status() == 200
+
+    wait(1s)
+    before = office.get(path)
+    for reply in [
+      office.post("{path}/lead-change", ada_moves_west),
+      office.post("{path}/lead-change/preview", ada_moves_west),
+      office.post("{path}/letters", before.json_at("letters.unsigned.0")),
+      office.delete("{path}/lines/nets"),
+      office.patch(path, `{"title":"Late study"}`),
+    ] {
+      expect refusal(reply) == "409 past_deadline"
+    }
+
+    expect office.get(path).body == before.body
+    expect office.patch(path, `{"deadline":"9999-12-31T23:59:59Z"}`).status() == 200
+    expect office.post("{path}/lead-change", ada_moves_west).status() == 200
   })
 }

@@ -120,6 +120,7 @@ pub fn Proposal.put_person(edit self, id: Code, take person: Person) {
 }
 
 pub fn Proposal.remove_person(edit self, id: Code) {
+  if not @staff.has(id) { fail Refusal.unknown_person }
   if id == @lead_investigator { fail Refusal.investigator_not_at_lead }
   if @lines.any((_, line) => line.holder == :person(id)) { fail Refusal.person_has_lines }
   @staff.swap_remove(id)
@@ -137,4 +138,7 @@ pub fn Proposal.put_line(edit self, id: Code, take line: Line) {
   @lines[id] = line
 }
 
-pub fn Proposal.remove_line(edit self, id: Code) { @lines.swap_remove(id) }
+pub fn Proposal.remove_line(edit self, id: Code) {
+  if not @lines.has(id) { fail Refusal.unknown_line }
+  @lines.swap_remove(id)
+}
