@@ -1,6 +1,9 @@
 // These tests run the real server beside an empty database, on a simulated network and clock.
+import error
 import json
 import keys { FakeKeys }
+import tasks
+import server/access_test { Customer }
 import server/db { Schema }
 import server/scenarios { Reply, TestClient, anonymous, as_user, kill, start, wait }
 import server/test_db
@@ -310,4 +313,121 @@ test "nothing changes after the deadline, until it's extended" {
     expect office.patch(path, `{"deadline":"9999-12-31T23:59:59Z"}`).status() == 200
     expect office.post("{path}/lead-change", ada_moves_west).status() == 200
   })
+}
+
+// ## Races, faults and other offices
+
+test "of two identical lead changes at once, only one is made" {
+  with_server(() => {
+    office = add_office("north")
+    path = add_study(office)
+    statuses = tasks.map_index(2, _ => office.post("{path}/lead-change", ada_moves_west).status())
+    expect statuses.sorted() == [200, 409]
+  })
+}
+
+test "a partner can't be promoted and withdrawn at once" {
+  with_server(() => {
+    office = add_office("north")
+    path = add_study(office)
+    calls = [
+      ("lead-change", ada_moves_west),
+      ("withdrawal", `{"partner":"west","successor":"south"}`),
+    ]
+    statuses = tasks.map_index(2, at => office.post("{path}/{calls[at].0}", calls[at].1).status())
+    expect statuses.sorted() == [200, 409]
+    expect office.get(path).text_at("lead") == if statuses[0] == 200 { "west" } else { "north" }
+  })
+}
+
+test "edits and a letter that race a lead change take turns with it" {
+  with_server(() => {
+    office = add_office("north")
+    path = add_study(office)
+    letter = office.get(path).json_at("letters.unsigned.1")
+    replies = tasks.map_index(5, at => match at {
+      0 => office.post("{path}/letters", letter)
+      1 => office.post("{path}/lead-change", ada_moves_west)
+      else => office.put("{path}/lines/nets-{at}", supplies(100))
+    })
+
+    // If each began where another ended, their steps add up to the whole difference.
+    shown = office.get(path)
+    steps = replies[1..].sum(
+      each => each.int_at("budget.total_cents") - each.int_at("previous_total_cents")
+    )
+    expect shown.int_at("budget.total_cents") == 359_500_00 + steps
+    expect shown.int_at("budget.direct_cents") == 235_003_00
+    expect test_db.rows("select id from letter where not is_void").is_empty()
+  })
+}
+
+test "whatever fails, a lead change is saved whole or not at all, and a retry gets its report" {
+  set_time_limit(10m)
+  with_server(() => {
+    office = add_office("north")
+    path = add_study(office)
+    _ = office.post("{path}/letters", office.get(path).json_at("letters.unsigned.1"))
+    before = office.get(path).body
+    retrying = office.with_header("idempotency-key", "move")
+
+    _ = simulate(() => retrying.post("{path}/lead-change", ada_moves_west))
+    interrupted = office.get(path).body
+
+    report = retrying.post("{path}/lead-change", ada_moves_west)
+    expect report.int_at("previous_total_cents") == 359_500_00
+    expect listed(report, "letters.sign_again", "letter.signer") == "south"
+    expect interrupted == before or interrupted == office.get(path).body
+  })
+}
+
+test "the database itself refuses to lose the lead or strand a cost" {
+  with_server(() => {
+    _ = add_study(add_office("north"))
+    with db.Pool = db.new_pool(), db.Db = test_db.of_scene() {
+      expect db.transaction(
+        tx => tx.execute("update proposal set lead = 'west'")
+      ) fails error.Error { cause: :foreign_key(_), .. }
+      expect db.transaction(
+        tx => tx.execute("delete from institution where id = 'north'")
+      ) fails error.Error { cause: :foreign_key(_), .. }
+      expect db.transaction(
+        tx => tx.execute("delete from person where id = 'di'")
+      ) fails error.Error { cause: :foreign_key(_), .. }
+    }
+  })
+}
+
+// Sends each route a request that works, for the test below to copy.
+fn set_up_office(name: Str) -> Customer {
+  office = add_office(name)
+  body = reef_study.replace("Reef", name).replace("Ocean", name)
+  _ = add_study(office, body)
+  path = add_study(office, body)
+  _ = office.get("/proposals?after={office.get("/proposals?limit=1").text_at("next")}")
+  _ = office.put("{path}/institutions/east", `{"name":"East","overhead":{"rate_percent":10}}`)
+  _ = office.put("{path}/staff/ed", `{"name":"Ed","institution":"north"}`)
+  _ = office.put("{path}/lines/nets", supplies(1))
+  _ = office.delete("{path}/staff/ed")
+  _ = office.delete("{path}/lines/nets")
+
+  lead_change = ada_moves_west.replace(
+    "}",
+    `,"moving_staff":["di"],"moving_lines":["boat"],"former_lead_leaves":true}`,
+  )
+  for (route, sent) in [("lead-change", lead_change), ("withdrawal", south_drops_out)] {
+    _ = office.post("{path}/{route}/preview", sent)
+    _ = office.post("{path}/{route}", sent)
+  }
+
+  _ = office.put("{path}/lead-investigator", `{"person":"cy"}`)
+  _ = office.post("{path}/letters", office.get(path).json_at("letters.unsigned.0"))
+  Customer { people: [office] }
+}
+
+test "each route keeps offices apart" {
+  set_time_limit(10m)
+
+  // The first test has those.
+  access_test.run(with_server, set_up_office, [:untested("/offices/*")])
 }
