@@ -50,10 +50,11 @@ pub fn Budget.of(proposal: Proposal) -> Budget {
       + result.lead.overhead_cents
       + result.subcontracts.sum(each => each.amount_cents)
 
+  groups = lines_by_spender(proposal)
   lead_rules = proposal.institutions[proposal.lead].overhead
-  subcontracts = proposal.partners().map(partner => subcontract(proposal, partner))
+  subcontracts = proposal.partners().map(partner => subcontract(proposal, groups, partner))
   covered = subcontracts.sum(each => lead_rules.covered_part(each.amount_cents))
-  lead = share(proposal, proposal.lead, covered)
+  lead = share(proposal, groups, proposal.lead, covered)
 
   proof shares_add_up(proposal, proposal.lines.values())
   prove subcontracts.map(each => each.partner.direct_cents)
@@ -70,33 +71,41 @@ pub fn Budget.of(proposal: Proposal) -> Budget {
   }
 }
 
-fn subcontract(proposal: Proposal, institution: Code) -> Subcontract {
+// Each institution's lines. One that has none is left out.
+type Groups = Map<Code, List<Line>>
+
+fn lines_by_spender(proposal: Proposal) -> Groups {
+  claim every id: Code { is_group_of(proposal, result, id) }
+
+  proposal.lines.values().group_by(line => copy proposal.spender(line))
+}
+
+fn subcontract(proposal: Proposal, groups: Groups, institution: Code) -> Subcontract {
+  proved require is_group_of(proposal, groups, institution)
   claim result.payer == proposal.lead and result.partner.institution == institution
   claim is_by_the_rules(proposal, result.partner, 0)
   claim result.amount_cents == result.partner.direct_cents + result.partner.overhead_cents
 
-  partner = share(proposal, institution, 0)
+  partner = share(proposal, groups, institution, 0)
   amount_cents = partner.direct_cents + partner.overhead_cents
   Subcontract { payer: proposal.lead, partner, amount_cents }
 }
 
-fn share(proposal: Proposal, institution: Code, covered_subcontract_cents: Int) -> Share {
+fn share(
+  proposal: Proposal,
+  groups: Groups,
+  institution: Code,
+  covered_subcontract_cents: Int,
+) -> Share {
+  proved require is_group_of(proposal, groups, institution)
   claim result.institution == institution
   claim is_by_the_rules(proposal, result, covered_subcontract_cents)
 
   rules = proposal.institutions[institution].overhead
-  var direct_cents = 0, covered_cents = 0
-  for at in 0..proposal.lines.size {
-    invariant direct_cents == direct_at(proposal, proposal.lines.values()[..at], institution)
-    invariant covered_cents
-      == covered_at(proposal, proposal.lines.values()[..at], institution, rules)
-
-    line = proposal.lines.value_at(at)
-    if proposal.spender(line) != institution { continue }
-    direct_cents += line.amount_cents
-    if rules.covers(line.category) { covered_cents += line.amount_cents }
-  }
-
+  lines = groups.get(institution) else []
+  direct_cents = lines.sum(line => Int(line.amount_cents))
+  covered_cents =
+    lines.sum(line => if rules.covers(line.category) { Int(line.amount_cents) } else { 0 })
   overhead_base_cents = covered_cents + covered_subcontract_cents
   overhead_cents = rules.charge(overhead_base_cents)
   Share { institution, direct_cents, overhead_base_cents, overhead_cents }
@@ -137,13 +146,22 @@ spec fn covered_at(proposal: Proposal, lines: [Line], institution: Code, rules: 
 }
 
 spec fn spent_at(proposal: Proposal, line: Line, institution: Code) -> Int {
-  is_there = match line.holder {
+  if is_spent_at(proposal, line, institution) { line.amount_cents } else { 0 }
+}
+
+spec fn is_spent_at(proposal: Proposal, line: Line, institution: Code) -> Bool {
+  match line.holder {
     :institution(id) => id == institution
     :person(id) => proposal.staff.get(id) is some(person) and person.institution == institution
   }
-
-  if is_there { line.amount_cents } else { 0 }
 }
+
+spec fn is_group_of(proposal: Proposal, groups: Groups, institution: Code) -> Bool {
+  (groups.get(institution) else [])
+    == proposal.lines.values().filter(line => is_spent_at(proposal, line, institution))
+}
+
+// ## Why the shares add up
 
 proof fn shares_add_up(proposal: Proposal, lines: [Line]) {
   require every line in lines { proposal.lines.values().has(line) }

@@ -57,9 +57,15 @@ pub fn Terms.differences(self, other: Terms) -> List<Difference> {
 }
 
 pub fn required(proposal: Proposal, budget: Budget) -> List<Terms> {
+  var held_cents = Map<Code, Int>()
+  for id, _ in proposal.staff { held_cents[id] = 0 }
+  for _, line in proposal.lines {
+    if line.holder is :person(id) { held_cents[id] += line.amount_cents }
+  }
+
   var all: List<Terms> = [from_lead(proposal, budget)]
   all.append(budget.subcontracts.map(subcontract => from_partner(proposal, subcontract)))
-  all.append(proposal.staff.map((id, person) => from_person(proposal, id, person)))
+  all.append(proposal.staff.map((id, person) => from_person(proposal, id, person, held_cents[id])))
   all
 }
 
@@ -85,12 +91,7 @@ fn from_partner(proposal: Proposal, subcontract: Subcontract) -> Terms {
   }
 }
 
-fn from_person(proposal: Proposal, id: Code, person: Person) -> Terms {
-  var amount_cents = 0
-  for _, line in proposal.lines {
-    if line.holder is :person(holder) and holder == id { amount_cents += line.amount_cents }
-  }
-
+fn from_person(proposal: Proposal, id: Code, person: Person, amount_cents: Int) -> Terms {
   Terms {
     signer: id,
     signer_name: person.name,
