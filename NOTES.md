@@ -26,3 +26,21 @@ SPEC.md leaves these open. Each has the answer that the program gives today.
    and nobody is asked to sign again unless their letter changed.
 6. A change is saved whole or not at all, and only before the deadline.
 7. No grants office sees or changes another's proposals.
+
+## Other rules
+
+- Institutions and their overhead rules are entered for each proposal, so a new rate in one never
+  changes another.
+- A proposal has up to 100 institutions, 500 staff and 5,000 lines. A line or a cap is 0 to
+  1,000,000,000.00, and a rate is 0 to 300% with two decimal places at most. All amounts are whole
+  cents of one currency.
+- An id within a proposal has 1 to 40 lower-case letters, digits, hyphens or underscores. A name,
+  a title or a description has 1 to 300 characters, and isn't blank.
+- A new proposal's body may be 10 MiB, and any other 512 KiB.
+- Only a partner can be promoted, so an institution that's new to the proposal is added first.
+- The lead can leave only in a lead change. A proposal may have no partners.
+- A letter has its signer's and its recipient's names, so renaming either voids it.
+- Only each signer's latest letter is kept, and it's dropped when they leave the proposal.
+- A person can't be removed while they hold a budget line or are the lead investigator.
+- A deadline can't be set in the past. A proposal can still be read or deleted after its deadline.
+- The admin's token doesn't open an office's proposals, but it can replace that office's token.

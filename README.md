@@ -2,3 +2,104 @@
 
 An HTTP service on Postgres for grants offices. It turns a partner in a joint research proposal
 into the lead, and rebuilds the subcontracts, overhead and commitment letters around it.
+
+## Running it
+
+Build it with `stet build`, or with `stet release` to ship it. It needs Postgres 14 or later, and
+creates its own tables. With `DATABASE_URL` set to an empty database:
+
+    export ADMIN_TOKEN=$(openssl rand -hex 16)
+    tmp/main &
+
+It listens on 127.0.0.1:8080, unless you set `HOST` or `PORT`. Add an office, and get its token:
+
+    api=127.0.0.1:8080 admin="Authorization: Bearer $ADMIN_TOKEN"
+    curl $api/offices -H "$admin" --json '{"name": "North grants office"}'
+    office="Authorization: Bearer $(curl -X POST $api/offices/2/token -H "$admin" | cut -d '"' -f 4)"
+
+Enter [a proposal](examples/reef-study.json), record a partner's letter, and then move the lead
+investigator to another partner:
+
+    curl $api/proposals -H "$office" --json @examples/reef-study.json
+    curl $api/proposals/1/letters -H "$office" --json '{"signer": "south",
+      "signer_name": "South College", "role": "partner", "recipient": "north",
+      "recipient_name": "North University", "amount_cents": 1800000}'
+    curl $api/proposals/1/lead-change -H "$office" --json '{"new_lead": "west", "lead_investigator": "ada"}'
+
+The reply says that the total went from 359,500.00 to 388,800.00, and that South has to sign
+again, because its letter's recipient changed.
+
+## Routes
+
+| Route | Body | Reply |
+|-|-|-|
+| `POST /offices` (admin) | `name` | Its `id` |
+| `POST /offices/:id/token` (admin) | | A `token`, which replaces its last |
+| `POST /proposals` | As in the example | The proposal, with its `budget` and `letters` |
+| `GET /proposals` | | `items`, and a `next` to send as `?after=` |
+| `GET /proposals/:id` | | The proposal, with its `budget` and `letters` |
+| `DELETE /proposals/:id` | | 204 |
+| `POST /proposals/:id/lead-change` | `new_lead`, `lead_investigator`, and optionally `moving_staff`, `moving_lines`, `former_lead_leaves` | A report |
+| `POST /proposals/:id/withdrawal` | `partner`, and the `successor` that takes its staff and lines | A report |
+| Either of those two, plus `/preview` | The same | The report, with nothing saved |
+| `POST /proposals/:id/letters` | A signed letter's terms, as `letters` lists them | 204 |
+| `PATCH /proposals/:id` | Any of `title`, `sponsor`, `deadline` | A report |
+| `PUT /proposals/:id/lead-investigator` | `person`, who works at the lead | A report |
+| `PUT /proposals/:id/institutions/:code` | `name`, `overhead` | A report |
+| `PUT`, `DELETE /proposals/:id/staff/:code` | `name`, `institution` | A report |
+| `PUT`, `DELETE /proposals/:id/lines/:code` | `description`, `category`, `amount_cents`, `holder` | A report |
+| `GET /healthz` (anyone) | | 200 when it's ready |
+
+A **report** has the `previous_total_cents`, the new `budget` with its subcontracts, the
+`moved_staff` and `moved_lines`, and the `released_letters` of signers who left. Its `letters` are
+`valid`, `unsigned`, or to `sign_again`, each of which says what `changed`.
+
+A malformed body gets 400. A change that the proposal refuses gets 409, with a `code` such as
+`not_a_partner`, `outdated_letter` or `past_deadline`. To retry a write safely, send an
+`Idempotency-Key` header.
+
+## How it works things out
+
+**Moving.** In a lead change, the lead investigator and any `moving_staff` go to the new lead. A
+line's `holder` is a person, whom it follows, or an institution, where it stays unless it's among
+the `moving_lines`. The former lead becomes a partner, or leaves everything to the new lead.
+
+**Overhead.** Each institution adds its `rate_percent` to its direct costs, apart from those in its
+`excluded_categories`. The categories are `salary`, `benefits`, `equipment`, `travel`, `supplies`,
+`tuition`, `participant_support` and `other`. A partner's subcontract is its direct costs plus its
+overhead. The lead also adds its rate to each subcontract, up to its `subcontract_cap_cents` if it
+has one. Overhead is rounded once for each institution, and half a cent goes up.
+
+**Letters.** Any change to a letter's terms voids it for good, whichever route made the change.
+
+| Signer's role | Recipient | Amount |
+|-|-|-|
+| `lead` | The sponsor, whose id is `null` | The total |
+| `partner` | The lead | Its subcontract |
+| `lead_investigator` or `staff` | Their institution | The lines that they hold |
+
+## What's proved, and what's tested
+
+These are proved of the code that works on a proposal in memory, for every call that returns:
+
+- A proposal has exactly one lead, and its lead investigator works there. Every person and line
+  belongs to one of its institutions.
+- Each partner has one subcontract, from the lead, and no institution has one with itself.
+- A lead change or a withdrawal keeps every line's amount, category and description. It moves just
+  the staff and lines described above, and is refused only if it names something that doesn't fit.
+- The total counts each direct cost once, plus each institution's overhead under its own rules.
+- After a change, a letter is valid exactly if it was valid before and the proposal still needs
+  one with the same terms. Every other letter that's needed is listed for signing.
+
+These are only tested:
+
+- Which letters are needed and what they say (the table above), by examples and against a separate
+  model. Telling `sign_again` from `unsigned`, and a report's lists of moves and releases.
+- Saving and loading, the routes and their JSON, the deadline, and keeping offices apart.
+- That simultaneous changes take turns, and that a crash or a lost reply never saves half of one.
+- That the largest allowed proposal doesn't overflow or run out of time.
+
+On each write, Postgres also checks that the lead investigator is at the lead, and that no person
+or line is left without an institution.
+
+NOTES.md has the limits, and the questions that the spec leaves open.

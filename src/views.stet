@@ -61,6 +61,14 @@ pub data Checklist is Json {
 pub data Renewal is Json { letter: Terms, replaces: Terms, changed: List<Difference> }
 
 fn Checklist.of(dossier: Dossier) -> Checklist {
+  claim every terms: Terms { result.valid.has(terms) == dossier.valid.has(terms) }
+
+  // The office is told of every missing signature, and is never sent after one that it has.
+  claim every terms: Terms {
+    is_asked_for = result.unsigned.has(terms) or result.sign_again.any(each => each.letter == terms)
+    is_asked_for == (dossier.required.has(terms) and not dossier.valid.has(terms))
+  }
+
   var checklist = Checklist {}
   for letter in dossier.required {
     if dossier.valid.has(letter) {
