@@ -128,7 +128,11 @@ pub fn Proposal.withdraw(edit self, withdrawal: Withdrawal) {
   @institutions.retain((id, _) => id != partner)
 }
 
-pub fn Proposal.has_partner(self, id: Code) -> Bool { @institutions.has(id) and id != @lead }
+fn Proposal.has_partner(self, id: Code) -> Bool {
+  claim result == @partners().has(id)
+
+  @institutions.has(id) and id != @lead
+}
 
 fn move_staff(edit staff: Map<Code, Person>, to: Code, moves: fn(Code, Person) -> Bool) {
   for id, edit person in staff {
