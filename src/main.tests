@@ -137,6 +137,26 @@ test "a letter is recorded only with the terms that the proposal needs" {
   })
 }
 
+test "a person and an institution with one id each keep their own letter, valid or void" {
+  with_server(() => {
+    office = add_office("north")
+    path = add_study(office, reef_study.replace(`"di"`, `"south"`))
+    sign_all(office, path)
+    expect listed(office.get(path), "letters.valid", "signer")
+      == "north south west ada ben cy south"
+
+    _ = office.delete("{path}/lines/boat")
+    shown = office.get(path)
+    expect listed(shown, "letters.sign_again", "replaces.signer_name")
+      == "North University South College"
+    expect listed(shown, "letters.valid", "signer_name") == "West Institute Ada Ben Cy Di"
+
+    _ = office.delete("{path}/lines/di-pay")
+    expect listed(office.get(path), "letters.sign_again", "replaces.signer_name")
+      == "North University South College Di"
+  })
+}
+
 // ## Rearranging
 
 const ada_moves_west: Str = `{"new_lead":"west","lead_investigator":"ada"}`
@@ -208,6 +228,18 @@ test "institutions that leave are released from their letters, and their costs s
     expect alone.int_at("budget.subcontracts.size") == 0
     expect alone.int_at("budget.total_cents") == 235_000_00 + 141_000_00
     expect test_db.rows("select id from letter where signer in ('north', 'south')").is_empty()
+  })
+}
+
+test "a signer who leaves isn't released from a letter that's unsigned or already void" {
+  with_server(() => {
+    office = add_office("north")
+    (unsigned, void) = (add_study(office), add_study(office))
+    sign_all(office, void)
+    _ = office.delete("{void}/lines/boat")
+    for path in [unsigned, void] {
+      expect office.post("{path}/withdrawal", south_drops_out).json_at("released_letters") == "[]"
+    }
   })
 }
 
