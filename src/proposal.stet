@@ -50,7 +50,16 @@ pub type Proposal {
   claim every _, person in @staff { @institutions.has(person.institution) }
   claim every _, line in @lines { line.holder.is_among(@institutions, @staff) }
 
+  // A proposal that's too large could be saved, and never loaded again.
+  claim @institutions.size <= max_institutions
+  claim @staff.size <= max_staff
+  claim @lines.size <= max_lines
+
 fn Holder.is_among(self, institutions: Map<Code, Institution>, staff: Map<Code, Person>) -> Bool {
+  claim result
+    == ((self is :institution(id) and institutions.has(id))
+      or (self is :person(id) and staff.has(id)))
+
   match self {
     :institution(id) => institutions.has(id)
     :person(id) => staff.has(id)
@@ -65,6 +74,22 @@ pub fn Proposal.new(
   take staff: Map<Code, Person>,
   take lines: Map<Code, Line>,
 ) -> Proposal {
+  claim succeeds
+    == (institutions.size <= max_institutions
+      and staff.size <= max_staff
+      and lines.size <= max_lines
+      and (staff.get(lead_investigator) is some(investigator) and investigator.institution == lead)
+      and (every _, person in staff { institutions.has(person.institution) })
+      and (every _, line in lines { line.holder.is_among(institutions, staff) }))
+  claim if succeeds {
+    result.details == details
+      and result.lead == lead
+      and result.lead_investigator == lead_investigator
+      and identical(result.institutions, institutions)
+      and identical(result.staff, staff)
+      and identical(result.lines, lines)
+  }
+
   if institutions.size > max_institutions { fail Refusal.too_many_institutions }
   if staff.size > max_staff { fail Refusal.too_many_staff }
   if lines.size > max_lines { fail Refusal.too_many_lines }
@@ -102,6 +127,12 @@ pub fn Proposal.spender(self, line: Line) -> read Code {
 
 // Adds a partner, or replaces an institution's name and rules.
 pub fn Proposal.put_institution(edit self, id: Code, take institution: Institution) {
+  claim succeeds == ((old @institutions).has(id) or (old @institutions).size < max_institutions)
+  claim if fails { identical(self, old self) }
+  claim if succeeds { @institutions.get(id) == institution }
+  claim differs_only_at(id, old @institutions, @institutions)
+  claim identical(self, Proposal { ..old self, institutions: @institutions })
+
   if not @institutions.has(id) and @institutions.size >= max_institutions {
     fail Refusal.too_many_institutions
   }
@@ -110,6 +141,15 @@ pub fn Proposal.put_institution(edit self, id: Code, take institution: Instituti
 }
 
 pub fn Proposal.put_person(edit self, id: Code, take person: Person) {
+  claim succeeds
+    == (((old @staff).has(id) or (old @staff).size < max_staff)
+      and @institutions.has(person.institution)
+      and (id != @lead_investigator or person.institution == @lead))
+  claim if fails { identical(self, old self) }
+  claim if succeeds { @staff.get(id) == person }
+  claim differs_only_at(id, old @staff, @staff)
+  claim identical(self, Proposal { ..old self, staff: @staff })
+
   if not @staff.has(id) and @staff.size >= max_staff { fail Refusal.too_many_staff }
   if not @institutions.has(person.institution) { fail Refusal.unknown_institution }
   if id == @lead_investigator and person.institution != @lead {
@@ -120,6 +160,15 @@ pub fn Proposal.put_person(edit self, id: Code, take person: Person) {
 }
 
 pub fn Proposal.remove_person(edit self, id: Code) {
+  claim succeeds
+    == ((old @staff).has(id)
+      and id != @lead_investigator
+      and every _, line in @lines { line.holder != :person(id) })
+  claim if fails { identical(self, old self) }
+  claim if succeeds { not @staff.has(id) }
+  claim differs_only_at(id, old @staff, @staff)
+  claim identical(self, Proposal { ..old self, staff: @staff })
+
   if not @staff.has(id) { fail Refusal.unknown_person }
   if id == @lead_investigator { fail Refusal.investigator_not_at_lead }
   if @lines.any((_, line) => line.holder == :person(id)) { fail Refusal.person_has_lines }
@@ -127,18 +176,42 @@ pub fn Proposal.remove_person(edit self, id: Code) {
 }
 
 pub fn Proposal.appoint_investigator(edit self, id: Code) {
+  claim succeeds == (@staff.get(id) is some(person) and person.institution == @lead)
+  claim @lead_investigator == if succeeds { id } else { old @lead_investigator }
+  claim identical(self, Proposal { ..old self, lead_investigator: @lead_investigator })
+
   person = @staff.get(id) else fail Refusal.unknown_person
   if person.institution != @lead { fail Refusal.investigator_not_at_lead }
   @lead_investigator = id
 }
 
 pub fn Proposal.put_line(edit self, id: Code, take line: Line) {
+  claim succeeds
+    == (((old @lines).has(id) or (old @lines).size < max_lines)
+      and line.holder.is_among(@institutions, @staff))
+  claim if fails { identical(self, old self) }
+  claim if succeeds { @lines.get(id) == line }
+  claim differs_only_at(id, old @lines, @lines)
+  claim identical(self, Proposal { ..old self, lines: @lines })
+
   if not @lines.has(id) and @lines.size >= max_lines { fail Refusal.too_many_lines }
   if not line.holder.is_among(@institutions, @staff) { fail unknown(line.holder) }
   @lines[id] = line
 }
 
 pub fn Proposal.remove_line(edit self, id: Code) {
+  claim succeeds == (old @lines).has(id)
+  claim if fails { identical(self, old self) }
+  claim if succeeds { not @lines.has(id) }
+  claim differs_only_at(id, old @lines, @lines)
+  claim identical(self, Proposal { ..old self, lines: @lines })
+
   if not @lines.has(id) { fail Refusal.unknown_line }
   @lines.swap_remove(id)
+}
+
+spec fn differs_only_at<V>(id: Code, before: Map<Code, V>, after: Map<Code, V>) -> Bool {
+  every other: Code {
+    other == id or identical(after.get(other), before.get(other))
+  }
 }

@@ -17,6 +17,7 @@ pub data Withdrawal is Json { partner: Code, successor: Code }
 
 pub fn Proposal.change_lead(edit self, change: LeadChange) {
   claim has_same_costs(old self, self)
+  claim @details == old @details and @staff.keys() == (old @staff).keys()
   claim if fails { identical(self, old self) }
   claim succeeds
     == ((old self).has_partner(change.new_lead)
@@ -85,6 +86,7 @@ pub fn Proposal.change_lead(edit self, change: LeadChange) {
 
 pub fn Proposal.withdraw(edit self, withdrawal: Withdrawal) {
   claim has_same_costs(old self, self)
+  claim @details == old @details and @staff.keys() == (old @staff).keys()
   claim if fails { identical(self, old self) }
   claim succeeds
     == ((old self).has_partner(withdrawal.partner)
@@ -135,12 +137,21 @@ fn Proposal.has_partner(self, id: Code) -> Bool {
 }
 
 fn move_staff(edit staff: Map<Code, Person>, to: Code, moves: fn(Code, Person) -> Bool) {
+  claim staff.keys() == (old staff).keys()
+  claim every id, person in old staff {
+    staff.get(id) == if moves(id, person) { Person { ..person, institution: to } } else { person }
+  }
+
   for id, edit person in staff {
     if moves(id, person) { person.institution = to }
   }
 }
 
 fn move_lines(edit lines: Map<Code, Line>, to: Code, moves: fn(Code, Line) -> Bool) {
+  claim every id, line in old lines {
+    lines.get(id) == if moves(id, line) { Line { ..line, holder: :institution(to) } } else { line }
+  }
+
   for id, edit line in lines {
     if moves(id, line) { line.holder = :institution(to) }
   }
