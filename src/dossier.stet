@@ -12,6 +12,7 @@ pub type Dossier {
   pub readonly void: List<Terms>,
 }
   claim @budget == Budget.of(@proposal)
+  claim letters.pays_each_partner(@proposal, @budget)
   claim @required == letters.required(@proposal, @budget)
 
   // Nobody is counted as committed to terms that the proposal no longer has.

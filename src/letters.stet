@@ -2,7 +2,7 @@
 import json { Json }
 import sql { Row }
 import ./budget { Budget, Subcontract }
-import ./proposal { Person, Proposal }
+import ./proposal { Holder, Line, Person, Proposal }
 import ./values { Code, Name }
 
 pub table Role      | is_person: Bool {
@@ -31,6 +31,8 @@ pub Terms is Row
 
 // A person may have the same id as an institution.
 pub fn Terms.has_same_signer(self, other: Terms) -> Bool {
+  claim result == (signer_of(self) == signer_of(other))
+
   @signer == other.signer and @role.is_person == other.role.is_person
 }
 
@@ -44,6 +46,11 @@ pub Difference is Json
 // Says how two letters from one signer differ.
 pub fn Terms.differences(self, other: Terms) -> List<Difference> {
   claim if @signer == other.signer { result.is_empty() == (self == other) }
+  claim result.has(:signer_name) == (@signer_name != other.signer_name)
+  claim result.has(:role) == (@role != other.role)
+  claim result.has(:recipient)
+    == (@recipient != other.recipient or @recipient_name != other.recipient_name)
+  claim result.has(:amount) == (@amount_cents != other.amount_cents)
 
   var found = List<Difference>()
   if @signer_name != other.signer_name { found.push(:signer_name) }
@@ -57,16 +64,67 @@ pub fn Terms.differences(self, other: Terms) -> List<Difference> {
 }
 
 pub fn required(proposal: Proposal, budget: Budget) -> List<Terms> {
-  var held_cents = Map<Code, Int>()
-  for id, _ in proposal.staff { held_cents[id] = 0 }
-  for _, line in proposal.lines {
-    if line.holder is :person(id) { held_cents[id] += line.amount_cents }
+  proved require pays_each_partner(proposal, budget)
+
+  // Each institution and each person has exactly one letter, and it says what it should.
+  claim every id, _ in proposal.institutions {
+    any terms in result { signer_of(terms) == :institution(id) }
+  }
+
+  claim every id, _ in proposal.staff {
+    any terms in result { signer_of(terms) == :person(id) }
+  }
+
+  claim result.all_distinct(terms => signer_of(terms))
+  claim every terms in result { is_right(proposal, budget, terms) }
+
+  held_cents = cents_by_person(proposal)
+  partners = budget.subcontracts.map(subcontract => from_partner(proposal, subcontract))
+  people = proposal.staff.map((id, person) => from_person(proposal, id, person, held_cents[id]))
+  prove budget.subcontracts.map(each => each.partner.institution) == proposal.partners()
+  prove every each in budget.subcontracts { each.payer == proposal.lead }
+  prove proposal.institutions.keys().all_distinct(id => id)
+  prove proposal.partners().all_distinct(id => id)
+  prove every at in 0..partners.size { partners[at].signer == proposal.partners()[at] }
+  prove every at in 0..people.size { people[at].signer == proposal.staff.keys()[at] }
+  prove partners.all_distinct(terms => signer_of(terms))
+  prove people.all_distinct(terms => signer_of(terms))
+  prove every id in proposal.partners() {
+    any terms in partners { signer_of(terms) == :institution(id) }
+  }
+
+  prove every id, _ in proposal.staff {
+    any terms in people { signer_of(terms) == :person(id) }
+  }
+
+  prove every terms in partners { terms.role == :partner and is_right(proposal, budget, terms) }
+  prove every terms in people {
+    signer_of(terms) is :person(_) and is_right(proposal, budget, terms)
   }
 
   var all: List<Terms> = [from_lead(proposal, budget)]
-  all.append(budget.subcontracts.map(subcontract => from_partner(proposal, subcontract)))
-  all.append(proposal.staff.map((id, person) => from_person(proposal, id, person, held_cents[id])))
+  all.append(partners)
+  all.append(people)
   all
+}
+
+fn cents_by_person(proposal: Proposal) -> Map<Code, Int> {
+  claim every id, _ in proposal.staff {
+    result.get(id) is some(cents) and cents == held_by(proposal.lines.values(), id)
+  }
+
+  var held_cents = Map<Code, Int>()
+  for id, _ in proposal.staff { held_cents[id] = 0 }
+  lines = proposal.lines.values()
+  for at, line in lines {
+    invariant every id, _ in proposal.staff {
+      held_cents.get(id) is some(cents) and cents == held_by(lines[..at], id)
+    }
+
+    if line.holder is :person(id) { held_cents[id] += line.amount_cents }
+  }
+
+  held_cents
 }
 
 fn from_lead(proposal: Proposal, budget: Budget) -> Terms {
@@ -100,4 +158,51 @@ fn from_person(proposal: Proposal, id: Code, person: Person, amount_cents: Int) 
     recipient_name: proposal.institutions[person.institution].name,
     amount_cents,
   }
+}
+
+// ## What the claims mean
+
+pub spec fn signer_of(terms: Terms) -> Holder {
+  match terms.role {
+    :lead | :partner => :institution(terms.signer)
+    :lead_investigator | :staff => :person(terms.signer)
+  }
+}
+
+pub spec fn pays_each_partner(proposal: Proposal, budget: Budget) -> Bool {
+  budget.subcontracts.map(each => each.partner.institution)
+      == proposal.institutions.keys().filter(id => id != proposal.lead)
+    and every each in budget.subcontracts { each.payer == proposal.lead }
+}
+
+// This is the table of letters in README.md.
+spec fn is_right(proposal: Proposal, budget: Budget, terms: Terms) -> Bool {
+  match terms.role {
+    :lead => terms.signer == proposal.lead
+      and is_named(proposal, terms.signer, terms.signer_name)
+      and terms.recipient is none
+      and terms.recipient_name == proposal.details.sponsor
+      and terms.amount_cents == budget.total_cents
+    :partner => terms.signer != proposal.lead
+      and is_named(proposal, terms.signer, terms.signer_name)
+      and terms.recipient == proposal.lead
+      and is_named(proposal, proposal.lead, terms.recipient_name)
+      and any each in budget.subcontracts {
+        each.partner.institution == terms.signer and each.amount_cents == terms.amount_cents
+      }
+    :lead_investigator | :staff => proposal.staff.get(terms.signer) is some(person)
+      and (terms.role == :lead_investigator) == (terms.signer == proposal.lead_investigator)
+      and terms.signer_name == person.name
+      and terms.recipient == person.institution
+      and is_named(proposal, person.institution, terms.recipient_name)
+      and terms.amount_cents == held_by(proposal.lines.values(), terms.signer)
+  }
+}
+
+spec fn is_named(proposal: Proposal, id: Code, name: Name) -> Bool {
+  proposal.institutions.get(id) is some(institution) and institution.name == name
+}
+
+spec fn held_by(lines: [Line], person: Code) -> Int {
+  lines.sum(line => if line.holder == :person(person) { line.amount_cents } else { 0 })
 }
