@@ -1,7 +1,7 @@
 // A proposal with its budget and its letters, which always agree with it.
 import ./budget { Budget }
-import ./letters { Terms }
-import ./proposal { Proposal }
+import ./letters { Terms, has_letter, signer_of, takes_part }
+import ./proposal { Holder, Proposal }
 
 // Each signer's latest letter is in `valid` or `void`, until they leave the proposal.
 pub type Dossier {
@@ -14,18 +14,29 @@ pub type Dossier {
   claim @budget == Budget.of(@proposal)
   claim letters.pays_each_partner(@proposal, @budget)
   claim @required == letters.required(@proposal, @budget)
+  claim letters.is_full_set(@proposal, @budget, @required)
 
   // Nobody is counted as committed to terms that the proposal no longer has.
   claim every terms in @valid { @required.has(terms) }
+
+  // The database has room for one letter from each signer.
+  claim has_one_from_each(@valid, @void)
+  claim every terms in @void { takes_part(@proposal, signer_of(terms)) }
 
 // No letter with these terms is required.
 pub data OutdatedLetter {}
 
 // Any of the signed letters that the proposal no longer calls for becomes void.
 pub fn Dossier.new(take proposal: Proposal, signed: [Terms] = [], voided: [Terms] = []) -> Dossier {
+  proved require has_one_from_each(signed, voided)
   claim identical(result.proposal, proposal)
   claim every terms: Terms {
     result.valid.has(terms) == (signed.has(terms) and result.required.has(terms))
+  }
+
+  claim every terms: Terms {
+    is_void = voided.has(terms) or (signed.has(terms) and not result.valid.has(terms))
+    result.void.has(terms) == (is_void and takes_part(proposal, signer_of(terms)))
   }
 
   budget = Budget.of(proposal)
@@ -35,6 +46,14 @@ pub fn Dossier.new(take proposal: Proposal, signed: [Terms] = [], voided: [Terms
   var void = signed.filter(terms => not required.has(terms))
   void.extend(voided)
   void.retain(terms => terms.has_signer_among(required))
+  prove every terms in required { takes_part(proposal, signer_of(terms)) }
+  prove every signer: Holder { has_letter(required, signer) == takes_part(proposal, signer) }
+  prove every terms in valid { signed.has(terms) and required.has(terms) }
+  prove every terms in void {
+    voided.has(terms) or (signed.has(terms) and not required.has(terms))
+  }
+
+  prove has_one_from_each(valid, void)
   Dossier { proposal, budget, required, valid, void }
 }
 
@@ -44,6 +63,12 @@ pub fn Dossier.revised(self, take proposal: Proposal) -> Dossier {
   // A letter stays valid exactly if its terms are unchanged, and no change makes one valid.
   claim every terms: Terms {
     result.valid.has(terms) == (@valid.has(terms) and result.required.has(terms))
+  }
+
+  // Every other letter is kept as void, until its signer leaves.
+  claim every terms: Terms {
+    is_void = @void.has(terms) or (@valid.has(terms) and not result.valid.has(terms))
+    result.void.has(terms) == (is_void and takes_part(proposal, signer_of(terms)))
   }
 
   Dossier(proposal, @valid, @void)
@@ -56,6 +81,11 @@ pub fn Dossier.sign(edit self, terms: Terms) {
     @valid.has(each) == ((old @valid).has(each) or (succeeds and each == terms))
   }
 
+  claim every each: Terms {
+    is_replaced = succeeds and signer_of(each) == signer_of(terms)
+    @void.has(each) == ((old @void).has(each) and not is_replaced)
+  }
+
   claim identical(@proposal, old @proposal)
 
   if not @required.has(terms) { fail OutdatedLetter {} }
@@ -65,5 +95,23 @@ pub fn Dossier.sign(edit self, terms: Terms) {
 
 // Returns the void letter that one with these terms would replace.
 pub fn Dossier.replaced_by(self, terms: Terms) -> read Terms? {
+  claim (result is not none) == has_letter(@void, signer_of(terms))
+  claim if result is some(earlier) {
+    @void.has(earlier) and signer_of(earlier) == signer_of(terms)
+  }
+
   @void.first_where(earlier => earlier.has_same_signer(terms))
+}
+
+// Nobody has two different letters, or one that's in both lists.
+pub spec fn has_one_from_each(valid: [Terms], void: [Terms]) -> Bool {
+  (every a in valid {
+    every b in valid { signer_of(a) != signer_of(b) or a == b }
+  })
+    and (every a in void {
+      every b in void { signer_of(a) != signer_of(b) or a == b }
+    })
+    and (every a in valid {
+      every b in void { signer_of(a) != signer_of(b) }
+    })
 }

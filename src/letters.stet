@@ -37,6 +37,8 @@ pub fn Terms.has_same_signer(self, other: Terms) -> Bool {
 }
 
 pub fn Terms.has_signer_among(self, others: [Terms]) -> Bool {
+  claim result == has_letter(others, signer_of(self))
+
   others.any(other => @has_same_signer(other))
 }
 
@@ -65,18 +67,7 @@ pub fn Terms.differences(self, other: Terms) -> List<Difference> {
 
 pub fn required(proposal: Proposal, budget: Budget) -> List<Terms> {
   proved require pays_each_partner(proposal, budget)
-
-  // Each institution and each person has exactly one letter, and it says what it should.
-  claim every id, _ in proposal.institutions {
-    any terms in result { signer_of(terms) == :institution(id) }
-  }
-
-  claim every id, _ in proposal.staff {
-    any terms in result { signer_of(terms) == :person(id) }
-  }
-
-  claim result.all_distinct(terms => signer_of(terms))
-  claim every terms in result { is_right(proposal, budget, terms) }
+  claim is_full_set(proposal, budget, result)
 
   held_cents = cents_by_person(proposal)
   partners = budget.subcontracts.map(subcontract => from_partner(proposal, subcontract))
@@ -173,6 +164,25 @@ pub spec fn pays_each_partner(proposal: Proposal, budget: Budget) -> Bool {
   budget.subcontracts.map(each => each.partner.institution)
       == proposal.institutions.keys().filter(id => id != proposal.lead)
     and every each in budget.subcontracts { each.payer == proposal.lead }
+}
+
+// Each institution and each person has exactly one letter, and it says what it should.
+pub spec fn is_full_set(proposal: Proposal, budget: Budget, all: [Terms]) -> Bool {
+  (every id, _ in proposal.institutions { has_letter(all, :institution(id)) })
+    and (every id, _ in proposal.staff { has_letter(all, :person(id)) })
+    and all.all_distinct(terms => signer_of(terms))
+    and every terms in all { is_right(proposal, budget, terms) }
+}
+
+pub spec fn has_letter(all: [Terms], signer: Holder) -> Bool {
+  any terms in all { signer_of(terms) == signer }
+}
+
+pub spec fn takes_part(proposal: Proposal, signer: Holder) -> Bool {
+  match signer {
+    :institution(id) => proposal.institutions.has(id)
+    :person(id) => proposal.staff.has(id)
+  }
 }
 
 // This is the table of letters in README.md.

@@ -93,24 +93,37 @@ fn check_deadline(dossier: Dossier) {
 }
 
 fn load(edit tx: Tx, office: Office, summary: Summary) -> Dossier {
-  Summary { id, title, sponsor, deadline, lead, lead_investigator } = summary
+  id = summary.id
   institutions =
     tx.all<Keyed<Code, Institution>>("select * from {access.institutions(office, id)} order by id")
   people = tx.all<Keyed<Code, Person>>("select * from {access.people(office, id)} order by id")
   lines = tx.all<Keyed<Code, LineRow>>("select * from {access.lines(office, id)} order by id")
   letters = tx.all<LetterRow>("select * from {access.letters(office, id)} order by id")
 
+  children = Children {
+    institutions: Map.of(institutions, each => (each.id, each.value)),
+    people: Map.of(people, each => (each.id, each.value)),
+    lines: Map.of(lines, each => (each.id, each.value)),
+    letters: Map.of(letters, letter => (letter.id(), letter)),
+  }
+
+  restored(summary, children) catch refusal {
+    fail error.new(500, "a stored proposal breaks a rule: {refusal}")
+  }
+}
+
+fn restored(summary: Summary, take children: Children) -> Dossier {
+  Summary { title, sponsor, deadline, lead, lead_investigator, .. } = summary
   proposal = Proposal(
     Details { title, sponsor, deadline },
     lead,
     lead_investigator,
-    Map.of(institutions, each => (each.id, each.value)),
-    Map.of(people, each => (each.id, each.value)),
-    Map.of(lines, each => (each.id, each.value.line())),
-  ) catch refusal {
-    fail error.new(500, "a stored proposal breaks a rule: {refusal}")
-  }
+    children.institutions,
+    children.people,
+    Map.of_pairs(children.lines.map((id, line) => (id, line.line()))),
+  )
 
+  letters = children.letters.values()
   signed = letters.filter(each => not each.is_void).map(each => each.terms)
   voided = letters.filter(each => each.is_void).map(each => each.terms)
   Dossier(proposal, signed, voided)
@@ -155,12 +168,13 @@ fn LetterRow.id(self) -> Text {
   "{kind}/{@terms.signer}"
 }
 
-data Children {
+type Children {
   institutions: Map<Code, Institution> = Map(),
   people: Map<Code, Person> = Map(),
   lines: Map<Code, LineRow> = Map(),
   letters: Map<Text, LetterRow> = Map(),
 }
+  claim every id, letter in @letters { id == letter.id() }
 
 fn Children.of(dossier: Dossier) -> Children {
   letters = dossier.valid.map(terms => LetterRow { terms, is_void: false })
