@@ -5,8 +5,8 @@ import sql { Row }
 import server/db { Page, Tx }
 import server/row
 import ./access { Office, ProposalId }
-import ./dossier { Dossier }
-import ./letters { Terms }
+import ./dossier { Dossier, has_one_from_each }
+import ./letters { Terms, signer_of, takes_part }
 import ./overhead { Category }
 import ./proposal { Details, Holder, Institution, Line, Person, Proposal }
 import ./values { Cents, Code, Name }
@@ -22,6 +22,8 @@ pub data Summary is Json, Row {
 }
 
 fn Summary.of(id: ProposalId, proposal: Proposal) -> Summary {
+  claim result.id == id and result.describes(proposal)
+
   Proposal { details, lead, lead_investigator, .. } = proposal
   Details { title, sponsor, deadline } = details
   Summary { id, title, sponsor, deadline, lead, lead_investigator }
@@ -112,20 +114,39 @@ fn load(edit tx: Tx, office: Office, summary: Summary) -> Dossier {
   }
 }
 
-fn restored(summary: Summary, take children: Children) -> Dossier {
+fn restored(summary: Summary, children: Children) -> Dossier {
+  // A saved proposal can be loaded, and is the same, in whatever order its rows come.
+  claim every saved: Proposal {
+    if summary.describes(saved) and children.holds(saved) { succeeds and result.proposal == saved }
+  }
+
+  claim if succeeds {
+    every terms: Terms {
+      is_signed = children.has_letter(terms, is_void: false)
+      is_void =
+        children.has_letter(terms, is_void: true) or (is_signed and not result.valid.has(terms))
+      result.valid.has(terms) == (is_signed and result.required.has(terms))
+        and result.void.has(terms) == (is_void and takes_part(result.proposal, signer_of(terms)))
+    }
+  }
+
   Summary { title, sponsor, deadline, lead, lead_investigator, .. } = summary
+  lines = lines_of(children.lines)
+  prove every saved: Proposal {
+    if summary.describes(saved) and children.holds(saved) { lines == saved.lines }
+  }
+
   proposal = Proposal(
     Details { title, sponsor, deadline },
     lead,
     lead_investigator,
     children.institutions,
     children.people,
-    Map.of_pairs(children.lines.map((id, line) => (id, line.line()))),
+    lines,
   )
 
-  letters = children.letters.values()
-  signed = letters.filter(each => not each.is_void).map(each => each.terms)
-  voided = letters.filter(each => each.is_void).map(each => each.terms)
+  (signed, voided) = (children.terms(is_void: false), children.terms(is_void: true))
+  proof keys_keep_signers_apart(children, signed, voided)
   Dossier(proposal, signed, voided)
 }
 
@@ -143,6 +164,8 @@ data LineRow is Row {
 }
 
 fn LineRow.of(line: Line) -> LineRow {
+  claim result.says(line)
+
   Line { description, category, amount_cents, holder } = line
   match holder {
     :institution(institution) => LineRow { description, category, amount_cents, institution }
@@ -151,6 +174,8 @@ fn LineRow.of(line: Line) -> LineRow {
 }
 
 fn LineRow.line(self) -> Line {
+  claim @says(result)
+
   holder: Holder = match (@institution, @person) {
     (some(id), none) => :institution(id)
     (none, some(id)) => :person(id)
@@ -158,6 +183,14 @@ fn LineRow.line(self) -> Line {
   }
 
   Line { description: @description, category: @category, amount_cents: @amount_cents, holder }
+}
+
+fn lines_of(rows: Map<Code, LineRow>) -> Map<Code, Line> {
+  claim result.size == rows.size
+  claim every id: Code { result.has(id) == rows.has(id) }
+  claim every id, row in rows { result.get(id) is some(line) and row.says(line) }
+
+  Map.of_pairs(rows.map((id, row) => (id, row.line())))
 }
 
 data LetterRow is Row { terms: Terms, is_void: Bool }
@@ -177,8 +210,25 @@ type Children {
   claim every id, letter in @letters { id == letter.id() }
 
 fn Children.of(dossier: Dossier) -> Children {
+  claim result.holds(dossier.proposal)
+
+  // No letter is left out, made up, or written over by another's.
+  claim every terms: Terms {
+    result.has_letter(terms, is_void: false) == dossier.valid.has(terms)
+  }
+
+  claim every terms: Terms {
+    result.has_letter(terms, is_void: true) == dossier.void.has(terms)
+  }
+
   letters = dossier.valid.map(terms => LetterRow { terms, is_void: false })
     + dossier.void.map(terms => LetterRow { terms, is_void: true })
+
+  prove every a in letters {
+    every b in letters { a.id() != b.id() or a == b }
+  } by {
+    ids_tell_signers_apart(a, b)
+  }
 
   Children {
     institutions: dossier.proposal.institutions,
@@ -186,6 +236,12 @@ fn Children.of(dossier: Dossier) -> Children {
     lines: Map.of_pairs(dossier.proposal.lines.map((id, line) => (id, LineRow.of(line)))),
     letters: Map.of(letters, letter => (letter.id(), letter)),
   }
+}
+
+fn Children.terms(self, is_void: Bool) -> List<Terms> {
+  claim every terms: Terms { result.has(terms) == @has_letter(terms, is_void) }
+
+  @letters.values().filter(letter => letter.is_void == is_void).map(letter => letter.terms)
 }
 
 fn save_children(edit tx: Tx, office: Office, id: ProposalId, before: Children, after: Children) {
@@ -208,4 +264,50 @@ fn save_rows<T: sql.Named, K: Row + Key + Copy + Owned + sql.Param, R: Row + Equ
   fresh =
     after.filter((id, value) => before.get(id) != value).map((id, value) => Keyed { id, value })
   if not fresh.is_empty() { _ = tx.insert_all(rows, fresh) }
+}
+
+// ## What the claims mean
+
+spec fn Summary.describes(self, proposal: Proposal) -> Bool {
+  proposal.details == Details { title: @title, sponsor: @sponsor, deadline: @deadline }
+    and proposal.lead == @lead
+    and proposal.lead_investigator == @lead_investigator
+}
+
+spec fn Children.holds(self, proposal: Proposal) -> Bool {
+  @institutions == proposal.institutions
+    and @people == proposal.staff
+    and @lines.size == proposal.lines.size
+    and (every id: Code { @lines.has(id) == proposal.lines.has(id) })
+    and (every id, line in proposal.lines { @lines.get(id) is some(row) and row.says(line) })
+}
+
+spec fn LineRow.says(self, line: Line) -> Bool {
+  (@description, @category, @amount_cents) == (line.description, line.category, line.amount_cents)
+    and match line.holder {
+      :institution(id) => @institution == id and @person is none
+      :person(id) => @person == id and @institution is none
+    }
+}
+
+spec fn Children.has_letter(self, terms: Terms, is_void: Bool) -> Bool {
+  @letters.values().has(LetterRow { terms, is_void })
+}
+
+proof fn ids_tell_signers_apart(a: LetterRow, b: LetterRow) {
+  claim (a.id() == b.id()) == (signer_of(a.terms) == signer_of(b.terms))
+}
+
+proof fn keys_keep_signers_apart(children: Children, signed: [Terms], voided: [Terms]) {
+  require every terms in signed { children.has_letter(terms, is_void: false) }
+  require every terms in voided { children.has_letter(terms, is_void: true) }
+  claim has_one_from_each(signed, voided)
+
+  rows = children.letters.values()
+  prove every row in rows { children.letters.get(row.id()) == row }
+  prove every a in rows {
+    every b in rows { signer_of(a.terms) != signer_of(b.terms) or a == b }
+  } by {
+    ids_tell_signers_apart(a, b)
+  }
 }
