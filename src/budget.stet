@@ -149,7 +149,7 @@ spec fn spent_at(proposal: Proposal, line: Line, institution: Code) -> Int {
   if is_spent_at(proposal, line, institution) { line.amount_cents } else { 0 }
 }
 
-spec fn is_spent_at(proposal: Proposal, line: Line, institution: Code) -> Bool {
+pub spec fn is_spent_at(proposal: Proposal, line: Line, institution: Code) -> Bool {
   match line.holder {
     :institution(id) => id == institution
     :person(id) => proposal.staff.get(id) is some(person) and person.institution == institution

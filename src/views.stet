@@ -2,9 +2,9 @@
 import json { Json }
 import server/row_ids
 import ./access { ProposalId }
-import ./budget { Budget }
+import ./budget { Budget, is_spent_at }
 import ./dossier { Dossier }
-import ./letters { Difference, Terms }
+import ./letters { Difference, Terms, has_letter, signer_of, takes_part }
 import ./proposal { Details, Institution, Line, Person, Proposal }
 import ./storage { Revision }
 import ./values { Code, Name }
@@ -69,6 +69,16 @@ fn Checklist.of(dossier: Dossier) -> Checklist {
     is_asked_for == (dossier.required.has(terms) and not dossier.valid.has(terms))
   }
 
+  // A signer is asked to sign again only in place of their own void letter, and is told why.
+  claim every letter in result.unsigned { not has_letter(dossier.void, signer_of(letter)) }
+  claim every each in result.sign_again {
+    dossier.void.has(each.replaces)
+      and signer_of(each.replaces) == signer_of(each.letter)
+      and each.changed == each.letter.differences(each.replaces)
+  }
+
+  claim result.valid.size + result.unsigned.size + result.sign_again.size == dossier.required.size
+
   var checklist = Checklist {}
   for letter in dossier.required {
     if dossier.valid.has(letter) {
@@ -107,6 +117,22 @@ pub Report is row_ids.Searchable {
 pub data Move is Json { id: Code, from: Code, to: Code }
 
 pub fn Report.of(id: ProposalId, revision: Revision) -> Report {
+  claim result.previous_total_cents == revision.before.budget.total_cents
+  claim result.budget == revision.after.budget and result.letters == Checklist.of(revision.after)
+  claim every move: Move {
+    result.moved_staff.has(move)
+        == is_staff_move(revision.before.proposal, revision.after.proposal, move)
+      and result.moved_lines.has(move)
+        == is_line_move(revision.before.proposal, revision.after.proposal, move)
+  }
+
+  // Nobody is released from a letter that didn't bind them, or while they're still taking part.
+  claim every terms: Terms {
+    result.released_letters.has(terms)
+      == (revision.before.valid.has(terms)
+        and not takes_part(revision.after.proposal, signer_of(terms)))
+  }
+
   Revision { before, after } = revision
   Report {
     id,
@@ -120,6 +146,8 @@ pub fn Report.of(id: ProposalId, revision: Revision) -> Report {
 }
 
 fn staff_moves(before: Proposal, after: Proposal) -> List<Move> {
+  claim every move: Move { result.has(move) == is_staff_move(before, after, move) }
+
   after.staff.filter_map((id, person) => {
     was = try before.staff.get(id)
     Move.between(id, was.institution, person.institution)
@@ -127,6 +155,8 @@ fn staff_moves(before: Proposal, after: Proposal) -> List<Move> {
 }
 
 fn line_moves(before: Proposal, after: Proposal) -> List<Move> {
+  claim every move: Move { result.has(move) == is_line_move(before, after, move) }
+
   after.lines.filter_map((id, line) => {
     was = try before.lines.get(id)
     Move.between(id, before.spender(was), after.spender(line))
@@ -135,4 +165,18 @@ fn line_moves(before: Proposal, after: Proposal) -> List<Move> {
 
 fn Move.between(id: Code, from: Code, to: Code) -> Move? {
   if from == to { none } else { Move { id, from, to } }
+}
+
+// ## What the claims mean
+
+spec fn is_staff_move(before: Proposal, after: Proposal, move: Move) -> Bool {
+  move.from != move.to
+    and (before.staff.get(move.id) is some(was) and was.institution == move.from)
+    and (after.staff.get(move.id) is some(person) and person.institution == move.to)
+}
+
+spec fn is_line_move(before: Proposal, after: Proposal, move: Move) -> Bool {
+  move.from != move.to
+    and (before.lines.get(move.id) is some(was) and is_spent_at(before, was, move.from))
+    and (after.lines.get(move.id) is some(line) and is_spent_at(after, line, move.to))
 }
