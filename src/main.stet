@@ -11,8 +11,23 @@ import server/http
 import ./access { Role }
 import ./changes
 import ./database
+import ./dossier { Dossier }
 import ./offices
 import ./routes
+import ./storage
+
+// Only these write to the database, so no route can get around the lock or the deadline.
+claim never uses Db.write except [
+  storage.add,
+  storage.update,
+  storage.remove,
+  offices.add_office,
+  offices.replace_token,
+]
+
+// No change can forge or forget a letter, by signing one or by starting a dossier afresh.
+claim never uses Dossier.sign except [routes.record_letter]
+claim never uses Dossier.new except [Dossier.revised, storage.restored, routes.create]
 
 fn add_routes(edit router: http.Router<Text>) {
   offices.add_routes(edit router)

@@ -39,6 +39,8 @@ pub fn find(edit tx: Tx, office: Office, id: ProposalId) -> Dossier {
 }
 
 pub fn add(edit tx: Tx, office: Office, dossier: Dossier) -> ProposalId {
+  claim if succeeds { check_deadline(dossier) returned _ }
+
   check_deadline(dossier)
   Proposal { details, lead, lead_investigator, .. } = dossier.proposal
   id = row.required(tx.execute_one<ProposalId>("""
@@ -60,6 +62,15 @@ pub fn update(
   id: ProposalId,
   change: fn(Dossier) -> Dossier fails error.Error,
 ) -> Revision {
+  claim before load(_, _, _) { Tx.find_for_update returned _ }
+
+  // The change that's reported is the one that's sent to the database, and it wasn't late.
+  claim if succeeds {
+    check_deadline(result.after) returned _ and any save_children(_, _, _, was, rows) returned _ {
+      was.holds(result.before.proposal) and rows.holds(result.after.proposal)
+    }
+  }
+
   summary = error.found(tx.find_for_update<Summary>(access.proposals(office), id))
   before = load(edit tx, office, summary)
   after = change(before)
@@ -89,6 +100,8 @@ pub fn remove(edit tx: Tx, office: Office, id: ProposalId) {
 
 // This is given the dossier as it would be saved, so that a late proposal can get an extension.
 fn check_deadline(dossier: Dossier) {
+  claim last Clock.now returned now and succeeds == (now < dossier.proposal.details.deadline)
+
   if Clock.now() >= dossier.proposal.details.deadline {
     fail error.conflict("The proposal's deadline has passed.", code: "past_deadline")
   }
