@@ -1,64 +1,190 @@
-// Runs generated histories against a plain model that's written from the rules in README.md. The
-// model shares no arithmetic with the program, and has to stay that way.
+// A plain model that's written from the rules in README.md, and the histories that are tried on it.
+// It shares the program's records, but none of its edits or arithmetic, and has to stay that way.
+import json { Json }
 import ./dossier { Dossier }
-import ./letters { Terms }
+import ./letters { Role, Terms }
 import ./overhead { Category, Rules }
-import ./proposal { Holder, Institution, LeadChange, Proposal, Withdrawal }
+import ./proposal { Details, Holder, Institution, LeadChange, Line, Person, Proposal, Withdrawal }
 import ./samples { line, reef_study }
-import ./values { Cents, Code }
+import ./values { Cents, Code, Name }
 
-// There are few of each, so that steps often name the same one.
+// ## Histories
+
+// There are few of each, so that steps often name the same one. One person has a campus's id.
 type Campus = north | south | west | east
-type Researcher = ada | ben | cy | di
-type Item = boat | sonar | nets
+type Researcher = ada | ben | cy | di | south
 
-type Step =
+table Item | id: Code {
+  boat     | "boat"
+  sonar    | "sonar"
+  nets     | "nets"
+  di_pay   | "di-pay"
+}
+
+pub type Step =
   | change_lead(Campus, Researcher, List<Researcher>, Item?, Bool)
   | withdraw(Campus, Campus)
-  | enter_rules(Campus, Rules)
+  | enter_rules(Campus, Rules, Bool)
+  | hire(Researcher, Campus)
+  | dismiss(Researcher)
+  | appoint(Researcher)
   | buy(Item, Category, Cents, Campus)
   | pay(Item, Category, Cents, Researcher)
+  | cut(Item)
+  | change_sponsor(Bool)
+  | sign_some(u16)  // It has a bit for each letter that's needed.
   | sign_all
 
-fn code(name: Str) -> Code { Code.of(name) else panic("each case's name is a code") }
+// What a step asks of the proposal.
+pub type Edit =
+  | change_lead(LeadChange)
+  | withdraw(Withdrawal)
+  | put_institution(Code, Institution)
+  | put_person(Code, Person)
+  | remove_person(Code)
+  | appoint_investigator(Code)
+  | put_line(Code, Line)
+  | remove_line(Code)
+  | set_sponsor(Name)
 
-fn take_step(edit study: Proposal, step: Step) {
-  match step {
-    :change_lead(campus, investigator, movers, item, former_lead_leaves) => study.change_lead(
+pub fn Step.asked(self) -> Edit? {
+  match self {
+    :change_lead(campus, investigator, movers, item, former_lead_leaves) => :change_lead(
       LeadChange {
         new_lead: code(campus.name),
         lead_investigator: code(investigator.name),
         moving_staff: movers.map(mover => code(mover.name)),
-        moving_lines: if item is some(moving) { [code(moving.name)] } else { [] },
+        moving_lines: if item is some(moving) { [moving.id] } else { [] },
         former_lead_leaves,
       }
     )
     :withdraw(from, to) =>
-      study.withdraw(Withdrawal { partner: code(from.name), successor: code(to.name) })
-    :enter_rules(campus, overhead) =>
-      study.put_institution(code(campus.name), Institution { name: name_of(campus), overhead })
+      :withdraw(Withdrawal { partner: code(from.name), successor: code(to.name) })
+    :enter_rules(campus, overhead, is_renamed) => :put_institution(code(campus.name), Institution {
+      name: if is_renamed { "Bay College" } else { name_of(campus) },
+      overhead,
+    })
+    :hire(person, campus) =>
+      :put_person(code(person.name), Person { name: "Di", institution: code(campus.name) })
+    :dismiss(person) => :remove_person(code(person.name))
+    :appoint(person) => :appoint_investigator(code(person.name))
     :buy(item, category, cents, campus) =>
-      study.put_line(code(item.name), line(category, cents, :institution(code(campus.name))))
+      :put_line(item.id, line(category, cents, :institution(code(campus.name))))
     :pay(item, category, cents, person) =>
-      study.put_line(code(item.name), line(category, cents, :person(code(person.name))))
-    :sign_all => {}
+      :put_line(item.id, line(category, cents, :person(code(person.name))))
+    :cut(item) => :remove_line(item.id)
+    :change_sponsor(is_new) => :set_sponsor(if is_new { "Coast Fund" } else { "Ocean Fund" })
+    :sign_some(_) | :sign_all => none
   }
 }
 
-table name_of(campus: Campus) -> Str {
+fn code(name: Str) -> Code { Code.of(name) else panic("each case's name is a code") }
+
+table name_of(campus: Campus) -> Name {
   :north => "North University"
   :south => "South College"
   :west  => "West Institute"
   :east  => "East Academy"
 }
 
+// ## The model
+
+pub data Model {
+  details: Details,
+  lead: Code,
+  lead_investigator: Code,
+  institutions: Map<Code, Institution>,
+  staff: Map<Code, Person>,
+  lines: Map<Code, Line>,
+  valid: Map<Holder, Terms> = Map(),
+  void: Map<Holder, Terms> = Map(),
+}
+
+pub fn Model.of(study: Proposal) -> Model {
+  Proposal { details, lead, lead_investigator, institutions, staff, lines } = study
+  Model { details, lead, lead_investigator, institutions, staff, lines }
+}
+
+// Returns none if the edit should be refused.
+pub fn Model.after(self, asked: Edit) -> Model? {
+  var next = copy self
+  if not next.apply(asked) or not next.fits_together() { return none }
+
+  needed = next.needed()
+  for signer, terms in @valid {
+    if needed.get(signer) == terms { continue }
+    next.valid.swap_remove(signer)
+    next.void[signer] = terms
+  }
+
+  next.void.retain((signer, _) => needed.has(signer))
+  next
+}
+
+fn Model.apply(edit self, asked: Edit) -> Bool {
+  match asked {
+    :change_lead(change) => {
+      if change.new_lead == @lead or not @institutions.has(change.new_lead) { return false }
+      for id in change.moving_staff + [change.lead_investigator] {
+        edit person = @staff.get(id) else return false
+        person.institution = change.new_lead
+      }
+
+      for id in change.moving_lines {
+        edit cost = @lines.get(id) else return false
+        if cost.holder is :person(_) { return false }
+        cost.holder = :institution(change.new_lead)
+      }
+
+      if change.former_lead_leaves { @hand_over(@lead, change.new_lead) }
+      @lead = change.new_lead
+      @lead_investigator = change.lead_investigator
+    }
+    :withdraw(Withdrawal { partner, successor }) => {
+      if not @institutions.has(partner) { return false }
+      @hand_over(partner, successor)
+      return @institutions.has(successor)
+    }
+    :put_institution(id, institution) => @institutions[id] = institution
+    :put_person(id, person) => @staff[id] = person
+    :remove_person(id) => return @staff.swap_remove(id) is not none
+    :appoint_investigator(id) => @lead_investigator = id
+    :put_line(id, cost) => @lines[id] = cost
+    :remove_line(id) => return @lines.swap_remove(id) is not none
+    :set_sponsor(name) => @details.sponsor = name
+  }
+
+  true
+}
+
+fn Model.hand_over(edit self, from: Code, to: Code) {
+  @institutions.swap_remove(from)
+  for _, edit person in @staff {
+    if person.institution == from { person.institution = to }
+  }
+
+  for _, edit cost in @lines {
+    if cost.holder == :institution(from) { cost.holder = :institution(to) }
+  }
+}
+
+fn Model.fits_together(self) -> Bool {
+  @staff.get(@lead_investigator)?.institution == @lead
+    and @staff.all((_, person) => @institutions.has(person.institution))
+    and @lines.all((_, cost) => @spent_at(cost) is some(id) and @institutions.has(id))
+}
+
+pub fn Model.spent_at(self, cost: Line) -> Code? {
+  match cost.holder {
+    :institution(id) => id
+    :person(id) => @staff.get(id)?.institution
+  }
+}
+
 // Returns what an institution asks for: its costs, the subcontracts that it pays, and its overhead.
-fn bill(study: Proposal, institution: Code, subcontracts: [Int]) -> Int {
-  rules = study.institutions[institution].overhead
-  own = study.lines.values().filter(cost => match cost.holder {
-    :institution(id) => id == institution
-    :person(id) => study.staff[id].institution == institution
-  })
+fn Model.bill(self, institution: Code, subcontracts: [Int]) -> Int {
+  rules = @institutions[institution].overhead
+  own = @lines.values().filter(cost => @spent_at(cost) == institution)
 
   costs = own.sum(cost => Int(cost.amount_cents)) + subcontracts.sum()
   var exempt = own
@@ -71,51 +197,100 @@ fn bill(study: Proposal, institution: Code, subcontracts: [Int]) -> Int {
   costs + ((costs - exempt) * rules.rate_percent.units + 5_000) / 10_000
 }
 
-fn expected_letters(study: Proposal) -> Set<Text> {
-  var expected = Set<Text>(), subcontracts = List<Int>()
-  for id, _ in study.institutions {
-    if id == study.lead { continue }
-    subcontracts.push(bill(study, id, []))
-    expected.add("{id} partner {study.lead} {bill(study, id, [])}")
-  }
-
-  expected.add("{study.lead} lead sponsor {bill(study, study.lead, subcontracts)}")
-  for id, person in study.staff {
-    role = if id == study.lead_investigator { "lead_investigator" } else { "staff" }
-    own = study.lines.values().filter(cost => cost.holder == Holder.person(id))
-    expected.add("{id} {role} {person.institution} {own.sum(cost => Int(cost.amount_cents))}")
-  }
-
-  expected
+pub fn Model.total_cents(self) -> Int {
+  @bill(@lead, @institutions.keys().filter(id => id != @lead).map(id => @bill(id, [])))
 }
 
-fn described(all: [Terms]) -> Set<Text> {
-  Set.of(
-    all.map(each => "{each.signer} {each.role} {each.recipient else "sponsor"} {each.amount_cents}")
-  )
+// Returns the letter that's needed from each signer.
+pub fn Model.needed(self) -> Map<Holder, Terms> {
+  var needed = Map<Holder, Terms>()
+  for id, institution in @institutions {
+    needed[:institution(id)] = if id == @lead {
+      @letter(id, institution.name, :lead, none, @total_cents())
+    } else {
+      @letter(id, institution.name, :partner, @lead, @bill(id, []))
+    }
+  }
+
+  for id, person in @staff {
+    role: Role = if id == @lead_investigator { :lead_investigator } else { :staff }
+    own = @lines.values().filter(cost => cost.holder == :person(id))
+    needed[:person(id)] =
+      @letter(id, person.name, role, person.institution, own.sum(cost => Int(cost.amount_cents)))
+  }
+
+  needed
+}
+
+fn Model.letter(
+  self,
+  signer: Code,
+  signer_name: Name,
+  role: Role,
+  recipient: Code?,
+  amount_cents: Int,
+) -> Terms {
+  recipient_name = if recipient is some(id) { @institutions[id].name } else { @details.sponsor }
+  Terms { signer, signer_name, role, recipient, recipient_name, amount_cents }
+}
+
+// Signs the letters that a step calls for, if any, and returns them.
+pub fn Model.sign(edit self, step: Step) -> List<Terms> {
+  var signed = List<Terms>()
+  for at, entry in @needed().entry_list() {
+    if step is :sign_all or (step is :sign_some(bits) and (bits >> at) % 2 == 1) {
+      @void.swap_remove(entry.key)
+      @valid[entry.key] = entry.value
+      signed.push(entry.value)
+    }
+  }
+
+  signed
+}
+
+// ## The program, in memory
+
+fn make_edit(edit study: Proposal, asked: Edit) {
+  match asked {
+    :change_lead(change) => study.change_lead(change)
+    :withdraw(withdrawal) => study.withdraw(withdrawal)
+    :put_institution(id, institution) => study.put_institution(id, institution)
+    :put_person(id, person) => study.put_person(id, person)
+    :remove_person(id) => study.remove_person(id)
+    :appoint_investigator(id) => study.appoint_investigator(id)
+    :put_line(id, cost) => study.put_line(id, cost)
+    :remove_line(id) => study.remove_line(id)
+    :set_sponsor(name) => study.details.sponsor = name
+  }
+}
+
+// The README promises no order.
+pub fn in_any_order<T: Json>(items: [T]) -> List<Text> {
+  items.map(item => json.encode(item)).sorted()
 }
 
 test "through any history, the budget and the letters match the model" (steps: List<Step>) {
-  var current = Dossier(reef_study()), still_valid = Set<Text>()
+  var current = Dossier(reef_study()), model = Model.of(reef_study())
   for step in [Step.sign_all] + steps {
-    var study = copy current.proposal
-    take_step(edit study, step) catch _ { expect study == current.proposal }
+    if step.asked() is some(asked) {
+      var study = copy current.proposal, was_refused = false
+      make_edit(edit study, asked) catch _ { was_refused = true }
+      expect was_refused == (model.after(asked) is none)
+      model = model.after(asked) else model
 
-    direct_cents = current.budget.direct_cents
-    current = current.revised(study)
-    if step is :change_lead(..) | :withdraw(..) {
-      expect current.budget.direct_cents == direct_cents
+      direct_cents = current.budget.direct_cents
+      current = current.revised(study)
+      if step is :change_lead(..) | :withdraw(..) {
+        expect current.budget.direct_cents == direct_cents
+      }
     }
 
-    expected = expected_letters(study)
-    still_valid = still_valid.intersection(expected)
-    if step is :sign_all {
-      for terms in copy current.required { current.sign(terms) }
-      still_valid = expected
-    }
+    for terms in model.sign(step) { current.sign(terms) }
 
-    expect described(current.required) == expected
-    expect described(current.valid) == still_valid
+    expect Model.of(current.proposal) == Model { ..model, valid: Map(), void: Map() }
+    expect in_any_order(current.required) == in_any_order(model.needed().values())
+    expect in_any_order(current.valid) == in_any_order(model.valid.values())
+    expect in_any_order(current.void) == in_any_order(model.void.values())
 
     // The database has room for one letter from each signer.
     kept = current.valid + current.void
