@@ -1,12 +1,16 @@
 // These tests run the real server beside an empty database, on a simulated network and clock.
 import error
-import json
+import json { Json }
 import keys { FakeKeys }
 import tasks
 import server/access_test { Customer }
 import server/db { Schema }
 import server/scenarios { Reply, TestClient, anonymous, as_user, kill, start, wait }
 import server/test_db
+import ./model { Edit, Model, Step, in_any_order }
+import ./proposal { Details, Institution, Line, Person }
+import ./samples
+import ./values { Code, Name }
 
 with scenarios
 
@@ -344,6 +348,108 @@ test "nothing changes after the deadline, until it's extended" {
     expect office.get(path).body == before.body
     expect office.patch(path, `{"deadline":"9999-12-31T23:59:59Z"}`).status() == 200
     expect office.post("{path}/lead-change", ada_moves_west).status() == 200
+  })
+}
+
+// ## Generated histories
+
+fn send(office: TestClient, path: Str, asked: Edit) -> Reply {
+  match asked {
+    :change_lead(change) => previewed(office, "{path}/lead-change", json.encode(change))
+    :withdraw(withdrawal) => previewed(office, "{path}/withdrawal", json.encode(withdrawal))
+    :put_institution(id, new) => office.put("{path}/institutions/{id}", json.encode(new))
+    :put_person(id, new) => office.put("{path}/staff/{id}", json.encode(new))
+    :remove_person(id) => office.delete("{path}/staff/{id}")
+    :appoint_investigator(id) =>
+      office.put("{path}/lead-investigator", json.object().put("person", id).finish())
+    :put_line(id, new) => office.put("{path}/lines/{id}", json.encode(new))
+    :remove_line(id) => office.delete("{path}/lines/{id}")
+    :set_sponsor(name) => office.patch(path, json.object().put("sponsor", name).finish())
+  }
+}
+
+fn previewed(office: TestClient, route: Str, body: Str) -> Reply {
+  preview = office.post("{route}/preview", body)
+  reply = office.post(route, body)
+  expect (preview.status(), preview.body) == (reply.status(), reply.body)
+  reply
+}
+
+fn expect_items<T: Json + Owned>(reply: Reply, list: Str, expected: [T]) {
+  expect in_any_order(json.decode<List<T>>(reply.json_at(list))) == in_any_order(expected)
+}
+
+fn expect_total_and_letters(reply: Reply, expected: Model) {
+  expect reply.int_at("budget.total_cents") == expected.total_cents()
+  expect_items(reply, "letters.valid", expected.valid.values())
+  expect_items(reply, "letters.unsigned", expected.unsigned())
+  expect_items(reply, "letters.sign_again", expected.to_sign_again())
+}
+
+fn expect_report(report: Reply, before: Model, after: Model) {
+  expect report.int_at("previous_total_cents") == before.total_cents()
+  expect_total_and_letters(report, after)
+  expect_items(report, "moved_staff", after.staff_moved_since(before))
+  expect_items(report, "moved_lines", after.lines_moved_since(before))
+  expect_items(report, "released_letters", after.released_since(before))
+}
+
+// A proposal as it's sent to the server, and shown by it.
+data Entered is Json {
+  title: Name,
+  sponsor: Name,
+  deadline: Moment,
+  lead: Code,
+  lead_investigator: Code,
+  institutions: Map<Code, Institution>,
+  staff: Map<Code, Person>,
+  lines: Map<Code, Line>,
+}
+
+fn Entered.of(expected: Model) -> Entered {
+  Model { details, lead, lead_investigator, institutions, staff, lines, .. } = expected
+  Details { title, sponsor, deadline } = details
+  Entered { title, sponsor, deadline, lead, lead_investigator, institutions, staff, lines }
+}
+
+type History = List<Step> where it.size <= 24
+
+test "through any history, what's reported and what's saved match the model" (
+  signers: u16,
+  history: History,
+) {
+  set_time_limit(10m)
+  with_server(() => {
+    office = add_office("north")
+    var expected = Model.of(samples.reef_study())
+    path = add_study(office, json.encode(Entered.of(expected)))
+
+    // It has the same ids, so a statement that misses its proposal's id would change it.
+    other_path = add_study(office)
+    _ = office.post("{other_path}/letters", office.get(other_path).json_at("letters.unsigned.1"))
+    other = office.get(other_path).body
+
+    for step in [Step.hire(:south, :west), :sign_some(signers)] + history {
+      if step.asked() is some(asked) {
+        reply = send(office, path, asked)
+        if expected.after(asked) is some(after) {
+          expect_report(reply, expected, after)
+          expected = after
+        } else {
+          expect reply.status() == 409
+        }
+      }
+
+      for terms in expected.sign(step) {
+        expect office.post("{path}/letters", json.encode(terms)).status() == 204
+      }
+
+      shown = office.get(path)
+      expect json.decode<Entered>(shown.body) == Entered.of(expected)
+      expect_total_and_letters(shown, expected)
+    }
+
+    expect office.get(other_path).body == other
   })
 }
 

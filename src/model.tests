@@ -2,17 +2,18 @@
 // It shares the program's records, but none of its edits or arithmetic, and has to stay that way.
 import json { Json }
 import ./dossier { Dossier }
-import ./letters { Role, Terms }
+import ./letters { Difference, Role, Terms }
 import ./overhead { Category, Rules }
 import ./proposal { Details, Holder, Institution, LeadChange, Line, Person, Proposal, Withdrawal }
 import ./samples { line, reef_study }
 import ./values { Cents, Code, Name }
+import ./views { Move, Renewal }
 
 // ## Histories
 
 // There are few of each, so that steps often name the same one. One person has a campus's id.
-type Campus = north | south | west | east
-type Researcher = ada | ben | cy | di | south
+pub type Campus = north | south | west | east
+pub type Researcher = ada | ben | cy | di | south
 
 table Item | id: Code {
   boat     | "boat"
@@ -174,7 +175,7 @@ fn Model.fits_together(self) -> Bool {
     and @lines.all((_, cost) => @spent_at(cost) is some(id) and @institutions.has(id))
 }
 
-pub fn Model.spent_at(self, cost: Line) -> Code? {
+fn Model.spent_at(self, cost: Line) -> Code? {
   match cost.holder {
     :institution(id) => id
     :person(id) => @staff.get(id)?.institution
@@ -246,6 +247,51 @@ pub fn Model.sign(edit self, step: Step) -> List<Terms> {
   }
 
   signed
+}
+
+// ## What the office should be told
+
+pub fn Model.unsigned(self) -> List<Terms> {
+  @needed().filter((signer, _) => not @valid.has(signer) and not @void.has(signer)).values()
+}
+
+pub fn Model.to_sign_again(self) -> List<Renewal> {
+  @void.map((signer, replaces) => {
+    letter = @needed()[signer]
+    changed = Difference.all.filter(part => match part {
+      :signer_name => letter.signer_name != replaces.signer_name
+      :role => letter.role != replaces.role
+      :recipient =>
+        (letter.recipient, letter.recipient_name) != (replaces.recipient, replaces.recipient_name)
+      :amount => letter.amount_cents != replaces.amount_cents
+    })
+
+    Renewal { letter, replaces, changed }
+  })
+}
+
+pub fn Model.released_since(self, before: Model) -> List<Terms> {
+  before.valid.filter((signer, _) => not @needed().has(signer)).values()
+}
+
+pub fn Model.staff_moved_since(self, before: Model) -> List<Move> {
+  before.staff
+    .filter_map((id, was) => Move {
+      id,
+      from: was.institution,
+      to: try @staff.get(id)?.institution,
+    })
+    .filter(move => move.from != move.to)
+}
+
+pub fn Model.lines_moved_since(self, before: Model) -> List<Move> {
+  before.lines
+    .filter_map((id, was) => Move {
+      id,
+      from: try before.spent_at(was),
+      to: try @spent_at(try @lines.get(id)),
+    })
+    .filter(move => move.from != move.to)
 }
 
 // ## The program, in memory
