@@ -15,6 +15,8 @@ SPEC.md leaves these open. Each has the answer that the program gives today.
   subcontract's amount includes the partner's own overhead.
 - **What does the deadline do?** From that moment on, a proposal takes no change and no letter,
   until the office enters a later deadline.
+- **May an office learn how many proposals the others have entered?** It can, since all proposals
+  are numbered from one counter. It can't tell whose they are, or whether they're still there.
 
 ## Rules that must always hold
 
@@ -44,3 +46,4 @@ SPEC.md leaves these open. Each has the answer that the program gives today.
 - A person can't be removed while they hold a budget line or are the lead investigator.
 - A deadline can't be set in the past. A proposal can still be read or deleted after its deadline.
 - The admin's token doesn't open an office's proposals, but it can replace that office's token.
+- The admin is office 1, and can keep proposals of its own.

@@ -7,6 +7,7 @@ import server/access_test { Customer }
 import server/db { Schema }
 import server/scenarios { Reply, TestClient, anonymous, as_user, kill, start, wait }
 import server/test_db
+import server/two_worlds
 import ./model { Edit, Model, Step, in_any_order }
 import ./proposal { Details, Institution, Line, Person }
 import ./samples
@@ -533,6 +534,64 @@ test "the database itself refuses to lose the lead or strand a cost" {
         tx => tx.execute("delete from person where id = 'di'")
       ) fails error.Error { cause: :foreign_key(_), .. }
     }
+  })
+}
+
+test "the admin's token doesn't open an office's proposal, but a token that it hands out does" {
+  with_server(() => {
+    office = add_office("north")
+    path = add_study(office)
+    _ = office.put("{path}/staff/ed", `{"name":"Ed","institution":"north"}`)
+    before = office.get(path)
+    expect admin().get("/proposals").int_at("items.size") == 0
+
+    calls = [
+      ("GET", "", ""),
+      ("POST", "/letters", before.json_at("letters.unsigned.0")[..]),
+      ("PATCH", "", `{"title":"Lagoon study"}`),
+      ("PUT", "/lead-investigator", `{"person":"ben"}`),
+      ("PUT", "/institutions/east", `{"name":"East","overhead":{"rate_percent":10}}`),
+      ("PUT", "/staff/flo", `{"name":"Flo","institution":"north"}`),
+      ("DELETE", "/staff/ed", ""),
+      ("PUT", "/lines/nets", supplies(1)[..]),
+      ("DELETE", "/lines/boat", ""),
+      ("POST", "/withdrawal/preview", south_drops_out),
+      ("POST", "/withdrawal", south_drops_out),
+      ("POST", "/lead-change/preview", ada_moves_west),
+      ("POST", "/lead-change", ada_moves_west),
+      ("DELETE", "", ""),
+    ]
+    for (method, route, body) in calls {
+      expect admin().call(method, "{path}{route}", body).status() == 404
+    }
+
+    expect office.get(path).body == before.body
+
+    // The same calls work with the office's new token, so it was only the caller that was refused.
+    renewed = with_token("renewed", admin().post("/offices/2/token", "").text_at("token"))
+    for (method, route, body) in calls {
+      expect office.call(method, "{path}{route}", body).status() == 401
+      expect renewed.call(method, "{path}{route}", body).status() is 200 | 204
+    }
+  })
+}
+
+// The next test tries this proposal's words in each input of each route, so it has very few.
+const small_study: Str = """
+  \{"title":"a","sponsor":"a","deadline":"2099-01-01T00:00:00Z","lead":"a","lead_investigator":"a",
+  "institutions":\{"a":\{"name":"a","overhead":\{"rate_percent":0}},
+  "b":\{"name":"b","overhead":\{"rate_percent":0}}},"staff":\{"a":\{"name":"a","institution":"a"}}}
+  """
+
+test "no reply or refusal tells another office, or the admin, whether a proposal is there" {
+  set_time_limit(10m)
+  two_worlds.run(with_server, worlds => {
+    (owner, other) = (add_office("north"), add_office("west"))
+
+    // It's added in both worlds, since an id does tell how many have been added (NOTES.md).
+    path = add_study(owner, small_study)
+    _ = worlds.secretly(owner, outsiders: [other, admin()], () => owner.delete(path))
+    for outsider in [other, admin()] { _ = outsider.delete("{path}/staff/a") }
   })
 }
 
