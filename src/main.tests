@@ -5,6 +5,7 @@ import keys { FakeKeys }
 import tasks
 import server/access_test { Customer }
 import server/db { Schema }
+import server/request_search
 import server/scenarios { Reply, TestClient, anonymous, as_user, kill, start, wait }
 import server/test_db
 import server/two_worlds
@@ -627,4 +628,15 @@ test "each route keeps offices apart" {
 
   // The first test has those.
   access_test.run(with_server, set_up_office, [:untested("/offices/*")])
+}
+
+test "no sequence of requests gets a 500" (seed: request_search.Seed) {
+  set_time_limit(10m)
+  request_search.run(
+    with_server,
+    seed,
+    set_up_office,
+    except: ["POST /offices", "POST /offices/:id/token"],
+    requests: 100,
+  )
 }
