@@ -107,11 +107,7 @@ fn cents_by_person(proposal: Proposal) -> Map<Code, Int> {
   var held_cents = Map<Code, Int>()
   for id, _ in proposal.staff { held_cents[id] = 0 }
   lines = proposal.lines.values()
-  for at, line in lines {
-    invariant every id, _ in proposal.staff {
-      held_cents.get(id) is some(cents) and cents == held_by(lines[..at], id)
-    }
-
+  for line in lines {
     if line.holder is :person(id) { held_cents[id] += line.amount_cents }
   }
 

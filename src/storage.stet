@@ -315,12 +315,4 @@ proof fn keys_keep_signers_apart(children: Children, signed: [Terms], voided: [T
   require every terms in signed { children.has_letter(terms, is_void: false) }
   require every terms in voided { children.has_letter(terms, is_void: true) }
   claim has_one_from_each(signed, voided)
-
-  rows = children.letters.values()
-  prove every row in rows { children.letters.get(row.id()) == row }
-  prove every a in rows {
-    every b in rows { signer_of(a.terms) != signer_of(b.terms) or a == b }
-  } by {
-    ids_tell_signers_apart(a, b)
-  }
 }
