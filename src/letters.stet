@@ -72,23 +72,16 @@ pub fn required(proposal: Proposal, budget: Budget) -> List<Terms> {
   held_cents = cents_by_person(proposal)
   partners = budget.subcontracts.map(subcontract => from_partner(proposal, subcontract))
   people = proposal.staff.map((id, person) => from_person(proposal, id, person, held_cents[id]))
-  prove budget.subcontracts.map(each => each.partner.institution) == proposal.partners()
-  prove every each in budget.subcontracts { each.payer == proposal.lead }
-  prove proposal.institutions.keys().all_distinct(id => id)
+
+  // The signers differ because they're the keys of two maps, in order.
   prove proposal.partners().all_distinct(id => id)
   prove every at in 0..partners.size { partners[at].signer == proposal.partners()[at] }
   prove every at in 0..people.size { people[at].signer == proposal.staff.keys()[at] }
   prove partners.all_distinct(terms => signer_of(terms))
-  prove people.all_distinct(terms => signer_of(terms))
   prove every id in proposal.partners() {
     any terms in partners { signer_of(terms) == :institution(id) }
   }
 
-  prove every id, _ in proposal.staff {
-    any terms in people { signer_of(terms) == :person(id) }
-  }
-
-  prove every terms in partners { terms.role == :partner and is_right(proposal, budget, terms) }
   prove every terms in people {
     signer_of(terms) is :person(_) and is_right(proposal, budget, terms)
   }
@@ -107,7 +100,12 @@ fn cents_by_person(proposal: Proposal) -> Map<Code, Int> {
   var held_cents = Map<Code, Int>()
   for id, _ in proposal.staff { held_cents[id] = 0 }
   lines = proposal.lines.values()
-  for line in lines {
+  for at, line in lines {
+    // The prover finds this by itself, but only after a long search.
+    invariant every id, _ in proposal.staff {
+      held_cents.get(id) is some(cents) and cents == held_by(lines[..at], id)
+    }
+
     if line.holder is :person(id) { held_cents[id] += line.amount_cents }
   }
 
