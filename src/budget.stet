@@ -203,3 +203,39 @@ proof fn one_and_the_rest(proposal: Proposal, one: Code, cents: fn(Code) -> Int)
     sum_differs_at(ids, at, cents, id => if id != one { cents(id) } else { 0 })
   }
 }
+
+// ## What must never happen
+
+// Whatever rules are entered, the total covers every direct cost and each partner's subcontract.
+pub proof fn nobody_is_out_of_pocket(proposal: Proposal) {
+  claim if Budget.of(proposal) returns budget {
+    budget.total_cents >= proposal.lines.values().sum(line => line.amount_cents)
+      and every each in budget.subcontracts {
+        0 <= each.partner.direct_cents <= each.amount_cents <= budget.total_cents
+      }
+  }
+
+  if Budget.of(proposal) returns budget {
+    prove every each in budget.subcontracts {
+      0 <= each.partner.direct_cents <= each.amount_cents
+    } by {
+      is_not_negative(proposal, each.partner, 0)
+    }
+
+    is_not_negative(proposal, budget.lead, budget.subcontracts.sum(each => capped(proposal, each)))
+    prove budget.subcontracts.sum(each => each.amount_cents)
+      >= budget.subcontracts.sum(each => each.partner.direct_cents)
+    prove budget.subcontracts.map(each => each.partner.direct_cents)
+      == proposal.partners().map(id => direct_at(proposal, proposal.lines.values(), id))
+    shares_add_up(proposal, proposal.lines.values())
+    prove budget.total_cents >= proposal.lines.values().sum(line => line.amount_cents)
+    prove every each in budget.subcontracts {
+      each.amount_cents <= budget.subcontracts.sum(other => other.amount_cents)
+    }
+  }
+}
+
+proof fn is_not_negative(proposal: Proposal, part: Share, covered_subcontract_cents: Int) {
+  require covered_subcontract_cents >= 0, is_by_the_rules(proposal, part, covered_subcontract_cents)
+  claim part.direct_cents >= 0 and part.overhead_cents >= 0
+}
