@@ -80,26 +80,54 @@ has one. Overhead is rounded once for each institution, and half a cent goes up.
 
 ## What's proved, and what's tested
 
-These are proved of the code that works on a proposal in memory, for every call that returns:
+The proofs cover every call that returns. They say nothing of one that panics or runs out of time.
+
+These are proved of a proposal in memory:
 
 - A proposal has exactly one lead, and its lead investigator works there. Every person and line
-  belongs to one of its institutions.
+  belongs to one of its institutions, and it stays within its limits on size.
+- A new proposal holds just what was entered. An edit to an institution, a person, a line or the
+  lead investigator does what was asked and nothing else. Either is refused only if it would break
+  the rule above, or removes something that isn't there, and a refusal changes nothing.
 - Each partner has one subcontract, from the lead, and no institution has one with itself.
 - A lead change or a withdrawal keeps every line's amount, category and description. It moves just
   the staff and lines described above, and is refused only if it names something that doesn't fit.
-- The total counts each direct cost once, plus each institution's overhead under its own rules.
+- The total counts each direct cost once, plus each institution's overhead under its own rules. It's
+  never less than the direct costs, or than any subcontract.
+- Exactly one letter is needed from each institution and each person, with the terms in the table
+  above.
 - After a change, a letter is valid exactly if it was valid before and the proposal still needs
-  one with the same terms. Every other letter that's needed is listed for signing.
+  one with the same terms. Otherwise it's kept as void, until its signer signs again or leaves.
+- Every needed letter that isn't valid is listed for signing. It's under `sign_again`, with just
+  what changed, exactly if its signer has a void one.
+- A report gives the totals before and after, and just the staff and lines that moved. It releases
+  just the letters that were valid and whose signers have left.
+
+These are proved of saving and loading. A proof can't see what a SQL statement does, so they stop
+at the rows that are to be saved, and start again at the rows that were read.
+
+- The rows hold the whole proposal and each letter, valid or void. No two letters share a row.
+- Those rows, in any order, load as the same proposal. A letter that was saved as valid loads as
+  valid exactly if the proposal needs it, and a void one never does.
+- A change asks for a row lock before it reads the proposal. A change or a new proposal only
+  succeeds if the clock was before the deadline that it would save.
+
+The compiler checks that no route writes to a proposal in any other way, apart from deleting it, and
+that only the route for letters can sign one.
 
 These are only tested:
 
-- Which letters are needed and what they say (the table above), by examples and against a separate
-  model. Telling `sign_again` from `unsigned`, and a report's lists of moves and releases.
-- Saving and loading, the routes and their JSON, the deadline, and keeping offices apart.
+- That each route makes the edit that was asked for, and that Postgres gives back what was saved,
+  with its valid letters still valid. Generated histories go through the routes, and each report
+  and each reloaded proposal is compared with a separate model.
+- The JSON, which `code` a refusal has, the numbers in the limits, and that a preview saves nothing.
+- That no office can see or change another's proposals, and nor can the admin's token. No reply
+  shows whether one is there, though a new proposal's id shows how many have been entered.
 - That simultaneous changes take turns, and that a crash or a lost reply never saves half of one.
-- That the largest allowed proposal doesn't overflow or run out of time.
+- That generated requests get no 500, and that the largest allowed proposal doesn't overflow or run
+  out of time.
 
-On each write, Postgres also checks that the lead investigator is at the lead, and that no person
-or line is left without an institution.
+At run time, Postgres checks on each write that the lead investigator is at the lead, and that no
+person or line is left without an institution. Each load checks those again.
 
 NOTES.md has the limits, and the questions that the spec leaves open.
