@@ -2,6 +2,7 @@
 import error
 import json { Json }
 import keys { FakeKeys }
+import sql
 import tasks
 import server/access_test { Customer }
 import server/db { Schema }
@@ -574,6 +575,58 @@ test "the admin's token doesn't open an office's proposal, but a token that it h
       expect office.call(method, "{path}{route}", body).status() == 401
       expect renewed.call(method, "{path}{route}", body).status() is 200 | 204
     }
+  })
+}
+
+// ## Replacing a token
+
+fn replace_token() -> TestClient {
+  with_token("renewed", admin().post("/offices/2/token", "").text_at("token"))
+}
+
+// Runs `scene` while another session holds a lock, which it lets go after five seconds.
+fn while_locked(lock: sql.Statement, scene: concurrent fn()) {
+  with db.Pool = db.new_pool(), db.Db = test_db.of_scene() {
+    _ = tasks.all(
+      () => db.transaction_no_retry(tx => {
+        _ = tx.execute_and_count(lock)
+        wait(5s)
+      }),
+      () => after(100ms, scene),
+    )
+  }
+}
+
+fn after<R>(delay: Duration, step: fn() -> R) -> R {
+  wait(delay)
+  step()
+}
+
+test "a lead change whose body is still arriving when its token is replaced isn't made" {
+  with_server(() => {
+    office = add_office("north")
+    path = add_study(office)
+    (late, renewed) = tasks.all(
+      () => office.with_slow_body(1s).post("{path}/lead-change", ada_moves_west),
+      () => after(200ms, replace_token),
+    )
+
+    expect late.status() == 401 and renewed.get(path).text_at("lead") == "north"
+  })
+}
+
+test "a token's new writes can't hold off its replacement" {
+  with_server(() => {
+    office = add_office("north")
+    while_locked("lock table budget_line", () => {
+      (first, _, second) = tasks.all(
+        () => office.post("/proposals", reef_study),
+        () => after(1s, replace_token),
+        () => after(2s, () => office.post("/proposals", reef_study)),
+      )
+
+      expect (first.status(), second.status()) == (201, 401)
+    })
   })
 }
 
