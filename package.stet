@@ -8,3 +8,6 @@ limits src/main.stet
   // One file says which rows a statement can reach. Plain SQL can reach any (stet doc POSTGRES).
   only src/access may use server/tables
   nobody may use db.unchecked
+
+  // That caller is only checked as its request arrives, so its token may since have been replaced.
+  nobody may use http.SignedIn.admit

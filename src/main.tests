@@ -539,30 +539,34 @@ test "the database itself refuses to lose the lead or strand a cost" {
   })
 }
 
+// Returns a call to each route under a new reef study's path. They all work, in this order.
+fn every_call(office: TestClient, path: Str) -> List<(Text, Text, Text)> {
+  _ = office.put("{path}/staff/ed", `{"name":"Ed","institution":"north"}`)
+  [
+    ("GET", "", ""),
+    ("POST", "/letters", office.get(path).json_at("letters.unsigned.0")),
+    ("PATCH", "", `{"title":"Lagoon study"}`),
+    ("PUT", "/lead-investigator", `{"person":"ben"}`),
+    ("PUT", "/institutions/east", `{"name":"East","overhead":{"rate_percent":10}}`),
+    ("PUT", "/staff/flo", `{"name":"Flo","institution":"north"}`),
+    ("DELETE", "/staff/ed", ""),
+    ("PUT", "/lines/nets", supplies(1)),
+    ("DELETE", "/lines/boat", ""),
+    ("POST", "/withdrawal/preview", south_drops_out),
+    ("POST", "/withdrawal", south_drops_out),
+    ("POST", "/lead-change/preview", ada_moves_west),
+    ("POST", "/lead-change", ada_moves_west),
+    ("DELETE", "", ""),
+  ]
+}
+
 test "the admin's token doesn't open an office's proposal, but a token that it hands out does" {
   with_server(() => {
     office = add_office("north")
     path = add_study(office)
-    _ = office.put("{path}/staff/ed", `{"name":"Ed","institution":"north"}`)
+    calls = every_call(office, path)
     before = office.get(path)
     expect admin().get("/proposals").int_at("items.size") == 0
-
-    calls = [
-      ("GET", "", ""),
-      ("POST", "/letters", before.json_at("letters.unsigned.0")[..]),
-      ("PATCH", "", `{"title":"Lagoon study"}`),
-      ("PUT", "/lead-investigator", `{"person":"ben"}`),
-      ("PUT", "/institutions/east", `{"name":"East","overhead":{"rate_percent":10}}`),
-      ("PUT", "/staff/flo", `{"name":"Flo","institution":"north"}`),
-      ("DELETE", "/staff/ed", ""),
-      ("PUT", "/lines/nets", supplies(1)[..]),
-      ("DELETE", "/lines/boat", ""),
-      ("POST", "/withdrawal/preview", south_drops_out),
-      ("POST", "/withdrawal", south_drops_out),
-      ("POST", "/lead-change/preview", ada_moves_west),
-      ("POST", "/lead-change", ada_moves_west),
-      ("DELETE", "", ""),
-    ]
     for (method, route, body) in calls {
       expect admin().call(method, "{path}{route}", body).status() == 404
     }
@@ -570,7 +574,7 @@ test "the admin's token doesn't open an office's proposal, but a token that it h
     expect office.get(path).body == before.body
 
     // The same calls work with the office's new token, so it was only the caller that was refused.
-    renewed = with_token("renewed", admin().post("/offices/2/token", "").text_at("token"))
+    renewed = replace_token()
     for (method, route, body) in calls {
       expect office.call(method, "{path}{route}", body).status() == 401
       expect renewed.call(method, "{path}{route}", body).status() is 200 | 204
@@ -586,7 +590,9 @@ fn replace_token() -> TestClient {
 
 // Runs `scene` while another session holds a lock, which it lets go after five seconds.
 fn while_locked(lock: sql.Statement, scene: concurrent fn()) {
-  with db.Pool = db.new_pool(), db.Db = test_db.of_scene() {
+  var session = test_db.of_scene()
+  session.idle_transaction_timeout = none
+  with db.Pool = db.new_pool(), db.Db = session {
     _ = tasks.all(
       () => db.transaction_no_retry(tx => {
         _ = tx.execute_and_count(lock)
@@ -627,6 +633,46 @@ test "a token's new writes can't hold off its replacement" {
 
       expect (first.status(), second.status()) == (201, 401)
     })
+  })
+}
+
+test "no route answers a request whose token was replaced while it was arriving" {
+  with_server(() => {
+    var office = add_office("north")
+    path = add_study(office)
+    for (method, route, body) in every_call(office, path) {
+      (late, renewed) = tasks.all(
+        () => office.with_slow_body(1s).call(method, "{path}{route}", body.pad_end(10)),
+        () => after(200ms, replace_token),
+      )
+
+      office = renewed
+      expect late.status() == 401
+      expect office.call(method, "{path}{route}", body).status() is 200 | 204
+    }
+  })
+}
+
+test "once a token has been replaced, no write of its that was held up is saved" {
+  with_server(() => {
+    var office = add_office("north")
+    path = add_study(office)
+    for (method, route, body) in every_call(office, path) {
+      while_locked("lock table proposal in exclusive mode", () => {
+        (reply, (renewed, shown)) = tasks.all(
+          () => office.call(method, "{path}{route}", body),
+          () => after(1s, () => {
+            renewed = replace_token()
+            (renewed, renewed.get(path).body)
+          }),
+        )
+
+        expect reply.status() is 200 | 204
+        expect renewed.get(path).body == shown
+      })
+
+      office = replace_token()
+    }
   })
 }
 
