@@ -28,6 +28,7 @@ SPEC.md leaves these open. Each has the answer that the program gives today.
    and nobody is asked to sign again unless their letter changed.
 6. A change is saved whole or not at all, and only before the deadline.
 7. No grants office sees or changes another's proposals.
+8. Once the admin has been given an office's new token, nothing is saved for its old one.
 
 ## Other rules
 
@@ -46,4 +47,5 @@ SPEC.md leaves these open. Each has the answer that the program gives today.
 - A person can't be removed while they hold a budget line or are the lead investigator.
 - A deadline can't be set in the past. A proposal can still be read or deleted after its deadline.
 - The admin's token doesn't open an office's proposals, but it can replace that office's token.
+- An office's writes take turns. Replacing its token waits for the ones that are under way.
 - The admin is office 1, and can keep proposals of its own.

@@ -109,8 +109,9 @@ at the rows that are to be saved, and start again at the rows that were read.
 - The rows hold the whole proposal and each letter, valid or void. No two letters share a row.
 - Those rows, in any order, load as the same proposal. A letter that was saved as valid loads as
   valid exactly if the proposal needs it, and a void one never does.
-- A change asks for a row lock before it reads the proposal. A change or a new proposal only
-  succeeds if the clock was before the deadline that it would save.
+- Each write to a proposal first asks for a row lock and then checks its token. A change asks for a
+  second lock before it reads the proposal. Which rows those lock is only tested.
+- A change or a new proposal only succeeds if the clock was before the deadline that it would save.
 
 The compiler checks that no route writes to a proposal in any other way, apart from deleting it, and
 that only the route for letters can sign one.
@@ -123,6 +124,7 @@ These are only tested:
 - The JSON, which `code` a refusal has, the numbers in the limits, and that a preview saves nothing.
 - That no office can see or change another's proposals, and nor can the admin's token. No reply
   shows whether one is there, though a new proposal's id shows how many have been entered.
+- That a replaced token stops working, even for requests that had already arrived.
 - That simultaneous changes take turns, and that a crash or a lost reply never saves half of one.
 - That generated requests get no 500, and that the largest allowed proposal doesn't overflow or run
   out of time.

@@ -1,39 +1,82 @@
 // Who is calling, and which rows they may reach. A statement takes each table from one of these
 // functions, and the library adds the owner's condition, so a handler can't forget it.
 
+import error
 import keys
 import sql { Row }
 import server/auth
+import server/db { Tx }
 import server/http { SignedIn, Staff }
 import server/row_ids
 import server/tables
+import server/verbs
 
 // In order of rank, since the library knows a role by its number.
 pub type Role = office | admin
 
+// Whose token a request came with. The admin's has no hash, since it isn't stored.
+pub type Bearer { office_id: Int, token_hash: [u8; 32]? }
+
 // The library calls its highest role "staff", which here would mean a proposal's researchers.
-pub type Admin = Staff<Text>
-pub type Office = SignedIn<Text>
+pub type Admin = Staff<Bearer>
 
 // The first migration reserves this row of the offices for the admin.
-const admin_id: Str = "1"
+const admin_id = 1
 
 data TokenOwner is Row { id: Int }
 
 // The admin's token is a setting. An office's is stored, as its hash.
-pub fn sign_in(request: http.SignInRequest, admin_token: keys.Key) -> auth.SignIn<Text> {
+pub fn sign_in(request: http.SignInRequest, admin_token: keys.Key) -> auth.SignIn<Bearer> {
   proof = auth.verify_key("ADMIN_TOKEN", request.bearer(), admin_token) catch e {
     return auth.key_unavailable(e)
   }
 
   if proof is not none {
-    return auth.by_proof_lookup(proof, _ => :found(copy admin_id, Int(Role.admin)))
+    return auth.by_proof_lookup_with_id(
+      proof,
+      _ => :found(Bearer { office_id: admin_id, token_hash: none }, Int(Role.admin)),
+      bearer => "{bearer.office_id}",
+    )
   }
 
-  auth.by_hash(request.bearer(), hash => {
-    owner = Offices.whole().find_by_token<TokenOwner>("token_hash", hash) else return :unknown
-    :found("{owner.id}", Int(Role.office))
-  })
+  auth.by_hash_with_id(
+    request.bearer(),
+    hash => {
+      owner = Offices.whole().find_by_token<TokenOwner>("token_hash", hash) else return :unknown
+      :found(Bearer { office_id: owner.id, token_hash: hash }, Int(Role.office))
+    },
+    bearer => "{bearer.office_id}",
+  )
+}
+
+// A caller whose token was checked again in the request's own transaction, since a request may wait
+// for some time after it's signed in.
+pub check Office { owner: auth.Owner, bearer: Bearer }
+
+pub Office is verbs.Caller<Bearer> {
+  checks = ["current token"]
+
+  fn admit(take by: SignedIn<Bearer>, _: (), edit tx: Tx) -> Office {
+    office = Office { owner: by.owner(), bearer: by.id }
+    check_token(edit tx, office)
+    office
+  }
+}
+
+// Every write begins with this, and so takes turns with the replacement of the office's token. None
+// is then saved after that, and a stream of them can't hold it off.
+pub fn lock_office(edit tx: Tx, office: Office) {
+  claim if succeeds { check_token(_, office) returned _ }
+  claim before check_token(_, _) { Tx.find_for_update returned _ }
+
+  _ = tx.find_for_update<TokenOwner>(Offices.writable(office.owner), office.bearer.office_id)
+  check_token(edit tx, office)
+}
+
+fn check_token(edit tx: Tx, office: Office) {
+  hash = office.bearer.token_hash else return
+  _ = tx.one<Int>("select id from {Offices.readable(office.owner)} where token_hash = {hash}")
+    else fail error.new(401, "That token has been replaced.")
 }
 
 pub type Offices {}
@@ -62,7 +105,7 @@ pub Proposals is row_ids.Table {
 
 pub type ProposalId = row_ids.Id<Proposals>
 
-pub fn proposals(office: Office) -> sql.Writable<Proposals> { Proposals.writable(office.owner()) }
+pub fn proposals(office: Office) -> sql.Writable<Proposals> { Proposals.writable(office.owner) }
 
 pub type Institutions {}
 
@@ -74,7 +117,7 @@ Institutions is tables.OfParent {
 }
 
 pub fn institutions(office: Office, id: ProposalId) -> sql.Writable<Institutions> {
-  Institutions.under(Proposals.as_parents(office.owner())).writable().under_parent(id)
+  Institutions.under(Proposals.as_parents(office.owner)).writable().under_parent(id)
 }
 
 pub type People {}
@@ -87,7 +130,7 @@ People is tables.OfParent {
 }
 
 pub fn people(office: Office, id: ProposalId) -> sql.Writable<People> {
-  People.under(Proposals.as_parents(office.owner())).writable().under_parent(id)
+  People.under(Proposals.as_parents(office.owner)).writable().under_parent(id)
 }
 
 pub type Lines {}
@@ -100,7 +143,7 @@ Lines is tables.OfParent {
 }
 
 pub fn lines(office: Office, id: ProposalId) -> sql.Writable<Lines> {
-  Lines.under(Proposals.as_parents(office.owner())).writable().under_parent(id)
+  Lines.under(Proposals.as_parents(office.owner)).writable().under_parent(id)
 }
 
 pub type Letters {}
@@ -117,5 +160,5 @@ Letters is tables.OfParent {
 }
 
 pub fn letters(office: Office, id: ProposalId) -> sql.Writable<Letters> {
-  Letters.under(Proposals.as_parents(office.owner())).writable().under_parent(id)
+  Letters.under(Proposals.as_parents(office.owner)).writable().under_parent(id)
 }

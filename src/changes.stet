@@ -3,7 +3,7 @@ import json { Json }
 import server/db { Tx }
 import server/http
 import server/verbs { Verbs }
-import ./access { Office, ProposalId }
+import ./access { Bearer, Office, ProposalId }
 import ./dossier { Dossier }
 import ./proposal { Details, Institution, LeadChange, Line, Person, Proposal, Refusal, Withdrawal }
 import ./refusals { explained }
@@ -11,7 +11,7 @@ import ./storage
 import ./values { Code }
 import ./views { Report }
 
-pub fn add_routes(edit router: http.Router<Text>) {
+pub fn add_routes(edit router: http.Router<Bearer>) {
   // A preview has a path of its own, since a misspelled flag in a query would be ignored, and the
   // change would then void letters for good.
   router.change("POST /proposals/:id/lead-change", change_lead)

@@ -8,7 +8,7 @@ import system
 import server/config
 import server/db { Db, Tx }
 import server/http
-import ./access { Role }
+import ./access { Bearer, Role }
 import ./changes
 import ./database
 import ./dossier { Dossier }
@@ -29,7 +29,7 @@ claim never uses Db.write except [
 claim never uses Dossier.sign except [routes.record_letter]
 claim never uses Dossier.new except [Dossier.revised, storage.restored, routes.create]
 
-fn add_routes(edit router: http.Router<Text>) {
+fn add_routes(edit router: http.Router<Bearer>) {
   offices.add_routes(edit router)
   routes.add_routes(edit router)
   changes.add_routes(edit router)
@@ -52,7 +52,7 @@ fn main() {
   // Check the settings first, since a migration can't be undone.
   http_config.validate(host)
 
-  // No rule spans two proposals, so it's enough that a write locks the row of its own.
+  // No rule spans two offices, so it's enough that a write locks its office and its proposal.
   var opened = db.open_from_settings(db.all_read_committed())
   opened.migrate<database.Migrations>()
 

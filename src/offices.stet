@@ -6,10 +6,10 @@ import server/db { Tx }
 import server/http { Created }
 import server/row
 import server/verbs { Verbs }
-import ./access { Admin }
+import ./access { Admin, Bearer }
 import ./values { Name }
 
-pub fn add_routes(edit router: http.Router<Text>) {
+pub fn add_routes(edit router: http.Router<Bearer>) {
   router.change("POST /offices", add_office)
 
   // A token is never stored, so a retry can't be sent the same one. It gets a new one.
@@ -29,7 +29,7 @@ fn add_office(admin: Admin, edit tx: Tx, new: NewOffice) -> Created<Added> {
   )
 }
 
-// The office's last token stops working.
+// The office's last token stops working. This waits for any write of its that's under way.
 fn replace_token(admin: Admin, edit tx: Tx, id: Int) -> http.Response {
   token = auth.new_token()
   tx.must_change("update {access.offices(admin)} set token_hash = {token.hash} where id = {id}")

@@ -5,7 +5,7 @@ import server/db { Page, Tx }
 import server/http { Created }
 import server/owned
 import server/verbs { Verbs }
-import ./access { Office, ProposalId }
+import ./access { Bearer, Office, ProposalId }
 import ./dossier { Dossier }
 import ./letters { Terms }
 import ./proposal { Details, Institution, Line, Person, Proposal }
@@ -14,7 +14,7 @@ import ./storage { Summary }
 import ./values { Code, Name }
 import ./views { ProposalView }
 
-pub fn add_routes(edit router: http.Router<Text>) {
+pub fn add_routes(edit router: http.Router<Bearer>) {
   router.with(http.Options { max_body: 10 << 20 }, group => group.change("POST /proposals", create))
   router.query("GET /proposals", list)
   router.query("GET /proposals/:id", show)

@@ -40,7 +40,9 @@ pub fn find(edit tx: Tx, office: Office, id: ProposalId) -> Dossier {
 
 pub fn add(edit tx: Tx, office: Office, dossier: Dossier) -> ProposalId {
   claim if succeeds { check_deadline(dossier) returned _ }
+  claim before Tx.execute_one(_, _) { access.lock_office(_, office) returned _ }
 
+  access.lock_office(edit tx, office)
   check_deadline(dossier)
   Proposal { details, lead, lead_investigator, .. } = dossier.proposal
   id = row.required(tx.execute_one<ProposalId>("""
@@ -62,7 +64,9 @@ pub fn update(
   id: ProposalId,
   change: fn(Dossier) -> Dossier fails error.Error,
 ) -> Revision {
-  claim before load(_, _, _) { Tx.find_for_update returned _ }
+  claim before load(_, _, _) {
+    access.lock_office(_, office) returned _ and lock_proposal(_, _, id) returned _
+  }
 
   // The change that's reported is the one that's sent to the database, and it wasn't late.
   claim if succeeds {
@@ -71,7 +75,8 @@ pub fn update(
     }
   }
 
-  summary = error.found(tx.find_for_update<Summary>(access.proposals(office), id))
+  access.lock_office(edit tx, office)
+  summary = lock_proposal(edit tx, office, id)
   before = load(edit tx, office, summary)
   after = change(before)
   check_deadline(after)
@@ -79,6 +84,12 @@ pub fn update(
   tx.save(access.proposals(office), summary, Summary.of(id, after.proposal))
   save_children(edit tx, office, id, Children.of(before), Children.of(after))
   Revision { before, after }
+}
+
+fn lock_proposal(edit tx: Tx, office: Office, id: ProposalId) -> Summary {
+  claim if succeeds { Tx.find_for_update returned _ }
+
+  error.found(tx.find_for_update<Summary>(access.proposals(office), id))
 }
 
 // Like `update`, but saves nothing.
@@ -95,6 +106,9 @@ pub fn preview(
 }
 
 pub fn remove(edit tx: Tx, office: Office, id: ProposalId) {
+  claim before Tx.must_change(_, _) { access.lock_office(_, office) returned _ }
+
+  access.lock_office(edit tx, office)
   tx.must_change("delete from {access.proposals(office)} where id = {id}")
 }
 
