@@ -676,6 +676,26 @@ test "once a token has been replaced, no write of its that was held up is saved"
   })
 }
 
+// ## Sharing the server
+
+test "edits that are waiting for one office's proposal don't hold up another office" {
+  with_server(() => {
+    (busy, other) = (add_office("north"), add_office("west"))
+    (path, other_path) = (add_study(busy), add_study(other))
+    while_locked("select id from proposal where office_id = 2 for update", () => {
+      (statuses, other_status) = tasks.all(
+        () => tasks.map_index(30, at => busy.put("{path}/lines/nets-{at}", supplies(1)).status()),
+        () => after(1s, () => other.with_timeout(1s).get(other_path).end),
+      )
+
+      expect other_status is :status(200)
+      expect statuses.all(status => status == 200)
+    })
+  })
+}
+
+// ## Searches of every route
+
 // The next test tries this proposal's words in each input of each route, so it has very few.
 const small_study: Str = """
   \{"title":"a","sponsor":"a","deadline":"2099-01-01T00:00:00Z","lead":"a","lead_investigator":"a",
