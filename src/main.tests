@@ -694,6 +694,45 @@ test "edits that are waiting for one office's proposal don't hold up another off
   })
 }
 
+test "whichever writes an office has waiting, others are served, and its own are made in the end" {
+  set_time_limit(10m)
+  with_server(() => {
+    (busy, other) = (add_office("north"), add_office("west"))
+    paths = List.filled_by(20, _ => add_study(busy))
+    calls = paths.map(path => every_call(busy, path))
+    other_path = add_study(other)
+
+    expect_served_during(other, other_path, () => {
+      expect tasks.map(paths, _ => busy.post("/proposals", reef_study).status()).all(is_success)
+    })
+
+    for step in 0..calls[0].size {
+      expect_served_during(other, other_path, () => {
+        statuses = tasks.map_index(paths.size, at => {
+          (method, route, body) = calls[at][step]
+          busy.call(method, "{paths[at]}{route}", body).status()
+        })
+
+        expect statuses.all(is_success)
+      })
+    }
+  })
+}
+
+fn is_success(status: Int) -> Bool { 200 <= status < 300 }
+
+// The first office's writes are all held up while `crowd` runs.
+fn expect_served_during(other: TestClient, path: Str, crowd: concurrent fn()) {
+  while_locked("select id from office where id = 2 for update", () => {
+    (_, served) = tasks.all(
+      crowd,
+      () => after(1s, () => other.with_timeout(1s).put("{path}/lines/nets", supplies(1)).end),
+    )
+
+    expect served is :status(200)
+  })
+}
+
 // ## Searches of every route
 
 // The next test tries this proposal's words in each input of each route, so it has very few.
