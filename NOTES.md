@@ -47,5 +47,6 @@ SPEC.md leaves these open. Each has the answer that the program gives today.
 - A person can't be removed while they hold a budget line or are the lead investigator.
 - A deadline can't be set in the past. A proposal can still be read or deleted after its deadline.
 - The admin's token doesn't open an office's proposals, but it can replace that office's token.
-- An office's writes take turns. Replacing its token waits for the ones that are under way.
+- An office's writes take turns. One that has waited 20 seconds gets 429 `busy`, and isn't made.
+  Replacing an office's token waits for the writes that are under way.
 - The admin is office 1, and can keep proposals of its own.

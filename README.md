@@ -125,6 +125,7 @@ These are only tested:
 - That no office can see or change another's proposals, and nor can the admin's token. No reply
   shows whether one is there, though a new proposal's id shows how many have been entered.
 - That a replaced token stops working, even for requests that had already arrived.
+- That other offices are served while one office's writes are waiting.
 - That simultaneous changes take turns, and that a crash or a lost reply never saves half of one.
 - That generated requests get no 500, and that the largest allowed proposal doesn't overflow or run
   out of time.

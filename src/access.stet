@@ -15,7 +15,7 @@ import server/verbs
 pub type Role = office | admin
 
 // Whose token a request came with. The admin's has no hash, since it isn't stored.
-pub type Bearer { office_id: Int, token_hash: [u8; 32]? }
+pub type Bearer { pub readonly office_id: Int, token_hash: [u8; 32]? }
 
 // The library calls its highest role "staff", which here would mean a proposal's researchers.
 pub type Admin = Staff<Bearer>

@@ -14,6 +14,7 @@ import ./database
 import ./dossier { Dossier }
 import ./offices
 import ./routes
+import ./sharing { FairShares }
 import ./storage
 
 // Only these write to the database, so no route can get around the lock or the deadline.
@@ -30,9 +31,13 @@ claim never uses Dossier.sign except [routes.record_letter]
 claim never uses Dossier.new except [Dossier.revised, storage.restored, routes.create]
 
 fn add_routes(edit router: http.Router<Bearer>) {
-  offices.add_routes(edit router)
-  routes.add_routes(edit router)
-  changes.add_routes(edit router)
+  // A lead change may name every person and line of the largest proposal.
+  router.with(http.Options { max_body: 512 << 10 }, group => {
+    offices.add_routes(edit group)
+    routes.add_routes(edit group)
+    changes.add_routes(edit group)
+  })
+
   router.health("/healthz", () => true)
 }
 
@@ -46,8 +51,7 @@ fn main() {
     fail config.invalid("ADMIN_TOKEN", "it's under 16 bytes, so it could be guessed")
   }
 
-  // A lead change may name every person and line of the largest proposal.
-  http_config = http.Config { max_body: 512 << 10, staff_role: Int(Role.admin) }
+  http_config = http.Config { max_body: sharing.largest_body, staff_role: Int(Role.admin) }
 
   // Check the settings first, since a migration can't be undone.
   http_config.validate(host)
@@ -68,6 +72,7 @@ fn main() {
         request => access.sign_in(request, admin_token),
         http.json_errors,
         add_routes,
+        order: FairShares {},
       )
     }
   })

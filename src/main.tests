@@ -588,15 +588,15 @@ fn replace_token() -> TestClient {
   with_token("renewed", admin().post("/offices/2/token", "").text_at("token"))
 }
 
-// Runs `scene` while another session holds a lock, which it lets go after five seconds.
-fn while_locked(lock: sql.Statement, scene: concurrent fn()) {
+// Runs `scene` while another session holds a lock, which it lets go after `span`.
+fn while_locked(lock: sql.Statement, span: Duration = 5s, scene: concurrent fn()) {
   var session = test_db.of_scene()
   session.idle_transaction_timeout = none
   with db.Pool = db.new_pool(), db.Db = session {
     _ = tasks.all(
       () => db.transaction_no_retry(tx => {
         _ = tx.execute_and_count(lock)
-        wait(5s)
+        wait(span)
       }),
       () => after(100ms, scene),
     )
@@ -716,6 +716,54 @@ test "whichever writes an office has waiting, others are served, and its own are
         expect statuses.all(is_success)
       })
     }
+  })
+}
+
+test "slow uploads don't hold up their office's other writes" {
+  with_server(() => {
+    office = add_office("north")
+    path = add_study(office)
+    slow = office.with_slow_body(50s)
+    (statuses, served) = tasks.all(
+      () => tasks.map_index(8, at => {
+        if at < 4 {
+          return slow.post("/proposals", reef_study.pad_end(600_000)).status()
+        }
+
+        slow.put("{path}/lines/nets", supplies(1)).status()
+      }),
+      () => after(1s, () => office.with_timeout(1s).delete("{path}/lines/boat").end),
+    )
+
+    expect served is :status(200) and statuses.all(is_success)
+  })
+}
+
+test "a body is refused only past its route's limit" {
+  with_server(() => {
+    office = add_office("north")
+    path = add_study(office)
+    for (route, body, most) in [
+      ("/proposals", reef_study, 10 << 20),
+      ("{path}/withdrawal"[..], south_drops_out, 512 << 10),
+    ] {
+      expect office.post(route, body.pad_end(most + 1)).status() == 413
+      expect is_success(office.post(route, body.pad_end(most)).status())
+    }
+  })
+}
+
+test "a write that waits too long for its turn is refused, and isn't made" {
+  with_server(() => {
+    office = add_office("north")
+    path = add_study(office)
+    while_locked("select id from office where id = 2 for update", 25s, () => {
+      statuses =
+        tasks.map_index(3, at => office.put("{path}/lines/nets-{at}", supplies(1)).status())
+      expect statuses.sorted() == [200, 200, 429]
+    })
+
+    expect office.get(path).int_at("budget.direct_cents") == 235_000_02
   })
 }
 

@@ -10,12 +10,16 @@ import ./dossier { Dossier }
 import ./letters { Terms }
 import ./proposal { Details, Institution, Line, Person, Proposal }
 import ./refusals { explained }
+import ./sharing
 import ./storage { Summary }
 import ./values { Code, Name }
 import ./views { ProposalView }
 
 pub fn add_routes(edit router: http.Router<Bearer>) {
-  router.with(http.Options { max_body: 10 << 20 }, group => group.change("POST /proposals", create))
+  router.with(
+    http.Options { max_body: sharing.largest_body },
+    group => group.change("POST /proposals", create),
+  )
   router.query("GET /proposals", list)
   router.query("GET /proposals/:id", show)
   router.change("DELETE /proposals/:id", remove)
