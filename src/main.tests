@@ -781,6 +781,37 @@ fn expect_served_during(other: TestClient, path: Str, crowd: concurrent fn()) {
   })
 }
 
+// ## Replies that are kept for retries
+
+// Each office is allowed 3 MiB of them.
+fn with_small_allowance(scene: fn()) {
+  test_db.run(main, database.Migrations.steps, settings: ["KEPT_REPLIES_MIB=3"], scene)
+}
+
+// Each report on this proposal is about 250 KB.
+fn wordy_study() -> Text {
+  person = json.object().put("name", "𝄞".repeat(300)).put("institution", "north").finish()
+  staff = List.filled_by(200, at => "\"p{at}\": {person},").join("")
+  reef_study.replace(`"staff": {`, `"staff": {` + staff)
+}
+
+fn kept_bytes() -> Int {
+  test_db.rows("select coalesce(sum(length(response)), 0) from acted_once")[0][0]?.to_int()
+    else panic("a sum is a number")
+}
+
+test "empty edits under new idempotency keys can't fill the database" {
+  with_small_allowance(() => {
+    office = add_office("north")
+    path = add_study(office, wordy_study())
+    for at in 0..20 {
+      _ = office.with_header("idempotency-key", "{at}").patch(path, "\{}")
+    }
+
+    expect 0 < kept_bytes() <= 3 << 20
+  })
+}
+
 // ## Searches of every route
 
 // The next test tries this proposal's words in each input of each route, so it has very few.
