@@ -795,6 +795,8 @@ fn wordy_study() -> Text {
   reef_study.replace(`"staff": {`, `"staff": {` + staff)
 }
 
+fn keyed(office: TestClient, key: Str) -> TestClient { office.with_header("idempotency-key", key) }
+
 fn kept_bytes() -> Int {
   test_db.rows("select coalesce(sum(length(response)), 0) from acted_once")[0][0]?.to_int()
     else panic("a sum is a number")
@@ -804,11 +806,34 @@ test "empty edits under new idempotency keys can't fill the database" {
   with_small_allowance(() => {
     office = add_office("north")
     path = add_study(office, wordy_study())
-    for at in 0..20 {
-      _ = office.with_header("idempotency-key", "{at}").patch(path, "\{}")
-    }
+    for at in 0..20 { _ = keyed(office, "{at}").patch(path, "\{}") }
 
     expect 0 < kept_bytes() <= 3 << 20
+  })
+}
+
+test "an office's kept replies stay within its allowance, and past it only keys are refused" {
+  with_small_allowance(() => {
+    (office, other) = (add_office("north"), add_office("west"))
+    body = wordy_study()
+    (wordy, path) = (add_study(office, body), add_study(office))
+    calls = every_call(office, path)
+
+    (method, route, sent) =
+      each([("POST", "/proposals", body[..]), ("PUT", "{wordy}/lines/nets"[..], supplies(1)[..])])
+    statuses = tasks.map_index(20, at => keyed(office, "{at}").call(method, route, sent).status())
+    expect is_success(statuses.sorted()[0]) and 0 < kept_bytes() <= 3 << 20
+
+    for (verb, part, text) in calls {
+      is_write = verb != "GET" and not part.ends_with("preview")
+      expect keyed(office, "new").call(verb, "{path}{part}", text).status()
+        == if is_write { 429 } else { 200 }
+      expect is_success(office.call(verb, "{path}{part}", text).status())
+    }
+
+    expect keyed(other, "new").post("/proposals", reef_study).status() == 201
+    wait(24h, jumps: 2)
+    expect keyed(office, "new").post("/proposals", reef_study).status() == 201
   })
 }
 
