@@ -49,4 +49,6 @@ SPEC.md leaves these open. Each has the answer that the program gives today.
 - The admin's token doesn't open an office's proposals, but it can replace that office's token.
 - An office's writes take turns. One that has waited 20 seconds gets 429 `busy`, and isn't made.
   Replacing an office's token waits for the writes that are under way.
+- Each copy of the server counts kept replies by itself, and starts afresh when it's restarted.
+  Once an office's allowance is spent, even a repeat of a write that was made gets 429.
 - The admin is office 1, and can keep proposals of its own.

@@ -55,8 +55,11 @@ A **report** has the `previous_total_cents`, the new `budget` with its subcontra
 `valid`, `unsigned`, or to `sign_again`, each of which says what `changed`.
 
 A malformed body gets 400. A change that the proposal refuses gets 409, with a `code` such as
-`not_a_partner`, `outdated_letter` or `past_deadline`. To retry a write safely, send an
-`Idempotency-Key` header.
+`not_a_partner`, `outdated_letter` or `past_deadline`.
+
+To retry a write safely, send an `Idempotency-Key` header. For a day, a repeat gets the first reply,
+or 409 `already_done` if that was over 1 MiB. Each office may have 2,048 MiB of replies kept in a
+day, or `KEPT_REPLIES_MIB` if you set that. Past it, a write gets 429 unless it has no key.
 
 ## How it works things out
 
@@ -125,7 +128,8 @@ These are only tested:
 - That no office can see or change another's proposals, and nor can the admin's token. No reply
   shows whether one is there, though a new proposal's id shows how many have been entered.
 - That a replaced token stops working, even for requests that had already arrived.
-- That other offices are served while one office's writes are waiting.
+- That other offices are served while one office's writes are waiting, and that its kept replies
+  stay within its allowance.
 - That simultaneous changes take turns, and that a crash or a lost reply never saves half of one.
 - That generated requests get no 500, and that the largest allowed proposal doesn't overflow or run
   out of time.

@@ -51,7 +51,12 @@ fn main() {
     fail config.invalid("ADMIN_TOKEN", "it's under 16 bytes, so it could be guessed")
   }
 
-  http_config = http.Config { max_body: sharing.largest_body, staff_role: Int(Role.admin) }
+  shares = FairShares.from_settings()
+  http_config = http.Config {
+    max_body: sharing.largest_body,
+    max_kept_response: sharing.largest_kept_reply,
+    staff_role: Int(Role.admin),
+  }
 
   // Check the settings first, since a migration can't be undone.
   http_config.validate(host)
@@ -72,7 +77,7 @@ fn main() {
         request => access.sign_in(request, admin_token),
         http.json_errors,
         add_routes,
-        order: FairShares {},
+        order: shares,
       )
     }
   })
