@@ -109,7 +109,9 @@ These are proved of a proposal in memory:
 These are proved of saving and loading. A proof can't see what a SQL statement does, so they stop
 at the rows that are to be saved, and start again at the rows that were read.
 
-- The rows hold the whole proposal and each letter, valid or void. No two letters share a row.
+- The rows that a change hands over to be saved hold the whole proposal that it reports, and each
+  letter, valid or void. So do a new proposal's, apart from its own row, which is only tested. No
+  two letters share a row. Picking out the rows that differ from the stored ones is only tested.
 - Those rows, in any order, load as the same proposal. A letter that was saved as valid loads as
   valid exactly if the proposal needs it, and a void one never does.
 - Each write to a proposal first asks for a row lock and then checks its token. A change asks for a

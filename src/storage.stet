@@ -40,6 +40,12 @@ pub fn find(edit tx: Tx, office: Office, id: ProposalId) -> Dossier {
 
 pub fn add(edit tx: Tx, office: Office, dossier: Dossier) -> ProposalId {
   claim if succeeds { check_deadline(dossier) returned _ }
+  claim if succeeds {
+    any save_children(_, _, id, was, rows) returned _ {
+      id == result and was == Children {} and rows.records(dossier)
+    }
+  }
+
   claim before Tx.execute_one(_, _) { access.lock_office(_, office) returned _ }
 
   access.lock_office(edit tx, office)
@@ -70,9 +76,14 @@ pub fn update(
 
   // The change that's reported is the one that's sent to the database, and it wasn't late.
   claim if succeeds {
-    check_deadline(result.after) returned _ and any save_children(_, _, _, was, rows) returned _ {
-      was.holds(result.before.proposal) and rows.holds(result.after.proposal)
-    }
+    check_deadline(result.after) returned _
+      and any save_children(_, _, under, was, rows) returned _ {
+        under == id and was.records(result.before) and rows.records(result.after)
+      }
+  }
+
+  claim if succeeds {
+    any save_summary(_, _, _, saved) returned _ { saved.describes(result.after.proposal) }
   }
 
   access.lock_office(edit tx, office)
@@ -81,7 +92,7 @@ pub fn update(
   after = change(before)
   check_deadline(after)
 
-  tx.save(access.proposals(office), summary, Summary.of(id, after.proposal))
+  save_summary(edit tx, office, summary, Summary.of(id, after.proposal))
   save_children(edit tx, office, id, Children.of(before), Children.of(after))
   Revision { before, after }
 }
@@ -90,6 +101,10 @@ fn lock_proposal(edit tx: Tx, office: Office, id: ProposalId) -> Summary {
   claim if succeeds { Tx.find_for_update returned _ }
 
   error.found(tx.find_for_update<Summary>(access.proposals(office), id))
+}
+
+fn save_summary(edit tx: Tx, office: Office, before: Summary, after: Summary) {
+  tx.save(access.proposals(office), before, after)
 }
 
 // Like `update`, but saves nothing.
@@ -237,16 +252,7 @@ type Children {
   claim every id, letter in @letters { id == letter.id() }
 
 fn Children.of(dossier: Dossier) -> Children {
-  claim result.holds(dossier.proposal)
-
-  // No letter is left out, made up, or written over by another's.
-  claim every terms: Terms {
-    result.has_letter(terms, is_void: false) == dossier.valid.has(terms)
-  }
-
-  claim every terms: Terms {
-    result.has_letter(terms, is_void: true) == dossier.void.has(terms)
-  }
+  claim result.records(dossier)
 
   letters = dossier.valid.map(terms => LetterRow { terms, is_void: false })
     + dossier.void.map(terms => LetterRow { terms, is_void: true })
@@ -307,6 +313,15 @@ spec fn Children.holds(self, proposal: Proposal) -> Bool {
     and @lines.size == proposal.lines.size
     and (every id: Code { @lines.has(id) == proposal.lines.has(id) })
     and (every id, line in proposal.lines { @lines.get(id) is some(row) and row.says(line) })
+}
+
+// It has the whole proposal, and no letter is left out, made up, or written over by another's.
+spec fn Children.records(self, dossier: Dossier) -> Bool {
+  @holds(dossier.proposal)
+    and (every terms: Terms {
+      @has_letter(terms, is_void: false) == dossier.valid.has(terms)
+    })
+    and (every terms: Terms { @has_letter(terms, is_void: true) == dossier.void.has(terms) })
 }
 
 spec fn LineRow.says(self, line: Line) -> Bool {
