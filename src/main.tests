@@ -11,6 +11,7 @@ import server/scenarios { Reply, TestClient, anonymous, as_user, kill, start, wa
 import server/test_db
 import server/two_worlds
 import ./model { Edit, Model, Step, in_any_order }
+import ./overhead { Category }
 import ./proposal { Details, Institution, Line, Person }
 import ./samples
 import ./values { Code, Name }
@@ -862,10 +863,14 @@ test "no reply or refusal tells another office, or the admin, whether a proposal
 fn set_up_office(name: Str) -> Customer {
   office = add_office(name)
   body = reef_study.replace("Reef", name).replace("Ocean", name)
-  _ = add_study(office, body)
+  for category in Category.all {
+    _ = add_study(office, body.replace(`"salary",`, "\"{category.name}\","))
+  }
+
   path = add_study(office, body)
   _ = office.get("/proposals?after={office.get("/proposals?limit=1").text_at("next")}")
-  _ = office.put("{path}/institutions/east", `{"name":"East","overhead":{"rate_percent":10}}`)
+  east = `{"name":"East","overhead":{"rate_percent":10,"excluded_categories":["travel","other"]}}`
+  _ = office.put("{path}/institutions/east", east)
   _ = office.put("{path}/staff/ed", `{"name":"Ed","institution":"north"}`)
   _ = office.put("{path}/lines/nets", supplies(1))
   _ = office.delete("{path}/staff/ed")
@@ -881,7 +886,7 @@ fn set_up_office(name: Str) -> Customer {
   }
 
   _ = office.put("{path}/lead-investigator", `{"person":"cy"}`)
-  _ = office.post("{path}/letters", office.get(path).json_at("letters.unsigned.0"))
+  sign_all(office, path)
   Customer { people: [office] }
 }
 
