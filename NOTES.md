@@ -17,6 +17,11 @@ SPEC.md leaves these open. Each has the answer that the program gives today.
   until the office enters a later deadline.
 - **May an office learn how many proposals the others have entered?** It can, since all proposals
   are numbered from one counter. It can't tell whose they are, or whether they're still there.
+  Random ids would hide that, but would change the API.
+- **How many proposals may an office store?** Any number, of about 10 MB at most, so an office could
+  fill the disk that all of them share. A quota would stop that, and would need a number.
+- **May the admin reach an office's proposals?** Yes, by giving itself that office's new token. The
+  office would notice, since its own token stops working.
 
 ## Rules that must always hold
 
@@ -38,7 +43,7 @@ SPEC.md leaves these open. Each has the answer that the program gives today.
   1,000,000,000.00, and a rate is 0 to 300% with two decimal places at most. All amounts are whole
   cents of one currency.
 - An id within a proposal has 1 to 40 lower-case letters, digits, hyphens or underscores. A name,
-  a title or a description has 1 to 300 characters, and isn't blank.
+  a title or a description has 1 to 300 characters, and isn't all white space.
 - A new proposal's body may be 10 MiB, and any other 512 KiB.
 - Only a partner can be promoted, so an institution that's new to the proposal is added first.
 - The lead can leave only in a lead change. A proposal may have no partners.
@@ -46,9 +51,11 @@ SPEC.md leaves these open. Each has the answer that the program gives today.
 - Only each signer's latest letter is kept, and it's dropped when they leave the proposal.
 - A person can't be removed while they hold a budget line or are the lead investigator.
 - A deadline can't be set in the past. A proposal can still be read or deleted after its deadline.
-- The admin's token doesn't open an office's proposals, but it can replace that office's token.
+  Deadlines are shown in UTC, and one that falls after 9999 there has a year such as `+010000`.
 - An office's writes take turns. One that has waited 20 seconds gets 429 `busy`, and isn't made.
   Replacing an office's token waits for the writes that are under way.
 - Each copy of the server counts kept replies by itself, and starts afresh when it's restarted.
   Once an office's allowance is spent, even a repeat of a write that was made gets 429.
-- The admin is office 1, and can keep proposals of its own.
+- The admin is office 1, and can keep proposals of its own. A token that it hands out for office 1
+  opens just those, and outlasts a change of `ADMIN_TOKEN`.
+- `/healthz` doesn't check the database.
