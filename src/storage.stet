@@ -46,7 +46,7 @@ pub fn add(edit tx: Tx, office: Office, dossier: Dossier) -> ProposalId {
     }
   }
 
-  claim before Tx.execute_one(_, _) { access.lock_office(_, office) returned _ }
+  claim before access.proposals(_) { access.lock_office(_, office) returned _ }
 
   access.lock_office(edit tx, office)
   check_deadline(dossier)
@@ -103,6 +103,7 @@ fn lock_proposal(edit tx: Tx, office: Office, id: ProposalId) -> Summary {
   error.found(tx.find_for_update<Summary>(access.proposals(office), id))
 }
 
+// This gives `update`'s claim a call to name, since `Tx.save` is generic.
 fn save_summary(edit tx: Tx, office: Office, before: Summary, after: Summary) {
   tx.save(access.proposals(office), before, after)
 }
@@ -121,7 +122,7 @@ pub fn preview(
 }
 
 pub fn remove(edit tx: Tx, office: Office, id: ProposalId) {
-  claim before Tx.must_change(_, _) { access.lock_office(_, office) returned _ }
+  claim before access.proposals(_) { access.lock_office(_, office) returned _ }
 
   access.lock_office(edit tx, office)
   tx.must_change("delete from {access.proposals(office)} where id = {id}")
