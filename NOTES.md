@@ -2,26 +2,7 @@
 
 ## Open questions
 
-SPEC.md leaves these open. Each has the answer that the program gives today.
-
-- **Does a void letter come back if a change is undone?** No. The spec says that a letter
-  *remains* valid, and its signer may already have been told that it's void. A rearrangement can be
-  previewed, so that nobody loses letters by trying one.
-- **Which documents are required?** A subcontract for each partner, and a commitment letter from
-  each institution and each member of staff. The service keeps their terms, and not their files.
-- **What happens to the costs of a partner that drops out?** They pass, with its staff, to an
-  institution that the office names. Cutting the work is a separate edit, so no cost goes unasked.
-- **Does the lead charge overhead on subcontracts?** Its entered rules say on how much of each. A
-  subcontract's amount includes the partner's own overhead.
-- **What does the deadline do?** From that moment on, a proposal takes no change and no letter,
-  until the office enters a later deadline.
-- **May an office learn how many proposals the others have entered?** It can, since all proposals
-  are numbered from one counter. It can't tell whose they are, or whether they're still there.
-  Random ids would hide that, but would change the API.
-- **How many proposals may an office store?** Any number, of about 10 MB at most, so an office could
-  fill the disk that all of them share. A quota would stop that, and would need a number.
-- **May the admin reach an office's proposals?** Yes, by giving itself that office's new token. The
-  office would notice, since its own token stops working.
+None. The owner has settled the earlier ones, and their answers are among the rules below.
 
 ## Rules that must always hold
 
@@ -34,6 +15,12 @@ SPEC.md leaves these open. Each has the answer that the program gives today.
 6. A change is saved whole or not at all, and only before the deadline.
 7. No grants office sees or changes another's proposals.
 8. Once the admin has been given an office's new token, nothing is saved for its old one.
+9. A revision is one change, however many steps it has. It costs no letter whose terms end
+   unchanged.
+10. A revision with a ceiling never saves a total above it, and one more cent on the last line that
+    it cut would pass the ceiling.
+11. A revision changes no direct cost unless a step puts or removes that line, or `trim` names it.
+    Trimming never raises a line, or cuts it below its floor.
 
 ## Other rules
 
@@ -48,14 +35,25 @@ SPEC.md leaves these open. Each has the answer that the program gives today.
 - Only a partner can be promoted, so an institution that's new to the proposal is added first.
 - The lead can leave only in a lead change. A proposal may have no partners.
 - A letter has its signer's and its recipient's names, so renaming either voids it.
-- Only each signer's latest letter is kept, and it's dropped when they leave the proposal.
+- The service keeps the terms of subcontracts and letters, and not their files.
+- Only each signer's latest letter is kept, and it's dropped when they leave the proposal. One who
+  is removed and put back within a revision hasn't left, and keeps their letter, valid or void.
+- A void letter doesn't come back when a later change restores its terms.
 - A person can't be removed while they hold a budget line or are the lead investigator.
-- A deadline can't be set in the past. A proposal can still be read or deleted after its deadline.
-  Deadlines are shown in UTC, and one that falls after 9999 there has a year such as `+010000`.
+- From its deadline on, a proposal takes no change and no letter, until the office enters a later
+  deadline. It can still be read or deleted. A past deadline can't be saved, though a revision may
+  pass through one. Deadlines are shown in UTC, and one that falls after 9999 there has a year such
+  as `+010000`.
+- A revision that has several faults gets the first of these: 400 for any malformed part, the first
+  step that's refused, `unknown_line` or `over_ceiling` from its fit, and `past_deadline`.
+- A ceiling may be any 64-bit number from 0 up. A `fit` of `null` is the same as none.
 - An office's writes take turns. One that has waited 20 seconds gets 429 `busy`, and isn't made.
   Replacing an office's token waits for the writes that are under way.
 - Each copy of the server counts kept replies by itself, and starts afresh when it's restarted.
   Once an office's allowance is spent, even a repeat of a write that was made gets 429.
+- An office may store any number of proposals. They're all numbered from one counter, so an office
+  can tell how many the others have entered.
+- The admin can reach an office's proposals by giving itself that office's new token.
 - The admin is office 1, and can keep proposals of its own. A token that it hands out for office 1
   opens just those, and outlasts a change of `ADMIN_TOKEN`.
 - `/healthz` doesn't check the database.
