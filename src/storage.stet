@@ -61,7 +61,7 @@ pub fn add(edit tx: Tx, office: Office, dossier: Dossier) -> ProposalId {
   id
 }
 
-pub data Revision { before: Dossier, after: Dossier }
+pub data Outcome { before: Dossier, after: Dossier }
 
 // Changes to one proposal take turns, because its row is locked before the others are read.
 pub fn update(
@@ -69,7 +69,7 @@ pub fn update(
   office: Office,
   id: ProposalId,
   change: fn(Dossier) -> Dossier fails error.Error,
-) -> Revision {
+) -> Outcome {
   claim before load(_, _, _) {
     access.lock_office(_, office) returned _ and lock_proposal(_, _, id) returned _
   }
@@ -94,7 +94,7 @@ pub fn update(
 
   save_summary(edit tx, office, summary, Summary.of(id, after.proposal))
   save_children(edit tx, office, id, Children.of(before), Children.of(after))
-  Revision { before, after }
+  Outcome { before, after }
 }
 
 fn lock_proposal(edit tx: Tx, office: Office, id: ProposalId) -> Summary {
@@ -114,11 +114,11 @@ pub fn preview(
   office: Office,
   id: ProposalId,
   change: fn(Dossier) -> Dossier fails error.Error,
-) -> Revision {
+) -> Outcome {
   before = find(edit tx, office, id)
   after = change(before)
   check_deadline(after)
-  Revision { before, after }
+  Outcome { before, after }
 }
 
 pub fn remove(edit tx: Tx, office: Office, id: ProposalId) {

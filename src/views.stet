@@ -6,7 +6,7 @@ import ./budget { Budget, is_spent_at }
 import ./dossier { Dossier }
 import ./letters { Difference, Terms, has_letter, signer_of, takes_part }
 import ./proposal { Details, Institution, Line, Person, Proposal }
-import ./storage { Revision }
+import ./storage { Outcome }
 import ./values { Code, Name }
 
 pub data ProposalView is Json {
@@ -116,24 +116,24 @@ pub Report is row_ids.Searchable {
 // A person or a line, and the institutions that it moved between.
 pub data Move is Json { id: Code, from: Code, to: Code }
 
-pub fn Report.of(id: ProposalId, revision: Revision) -> Report {
-  claim result.previous_total_cents == revision.before.budget.total_cents
-  claim result.budget == revision.after.budget and result.letters == Checklist.of(revision.after)
+pub fn Report.of(id: ProposalId, outcome: Outcome) -> Report {
+  claim result.previous_total_cents == outcome.before.budget.total_cents
+  claim result.budget == outcome.after.budget and result.letters == Checklist.of(outcome.after)
   claim every move: Move {
     result.moved_staff.has(move)
-        == is_staff_move(revision.before.proposal, revision.after.proposal, move)
+        == is_staff_move(outcome.before.proposal, outcome.after.proposal, move)
       and result.moved_lines.has(move)
-        == is_line_move(revision.before.proposal, revision.after.proposal, move)
+        == is_line_move(outcome.before.proposal, outcome.after.proposal, move)
   }
 
   // Nobody is released from a letter that didn't bind them, or while they're still taking part.
   claim every terms: Terms {
     result.released_letters.has(terms)
-      == (revision.before.valid.has(terms)
-        and not takes_part(revision.after.proposal, signer_of(terms)))
+      == (outcome.before.valid.has(terms)
+        and not takes_part(outcome.after.proposal, signer_of(terms)))
   }
 
-  Revision { before, after } = revision
+  Outcome { before, after } = outcome
   Report {
     id,
     previous_total_cents: before.budget.total_cents,
