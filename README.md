@@ -52,7 +52,9 @@ again, because its letter's recipient changed.
 
 A **report** has the `previous_total_cents`, the new `budget` with its subcontracts, the
 `moved_staff` and `moved_lines`, and the `released_letters` of signers who left. Its `letters` are
-`valid`, `unsigned`, or to `sign_again`, each of which says what `changed`.
+`valid`, `unsigned`, or to `sign_again`, each of which says what `changed`. Its `changed_amounts`
+has the `id`, `from_cents` and `to_cents` of each line whose amount differs, sorted by id, with null
+for a line that wasn't there or is gone.
 
 A malformed body gets 400. A change that the proposal refuses gets 409, with a `code` such as
 `not_a_partner`, `outdated_letter` or `past_deadline`.

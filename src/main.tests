@@ -315,6 +315,22 @@ test "every kind of edit voids just the letters whose terms it changes" {
   })
 }
 
+test "a report lists a line whose amount changed, with null if it's new or gone" {
+  with_server(() => {
+    office = add_office("north")
+    path = add_study(office)
+    for (method, route, body, changes) in [
+      ("PUT", "/lines/nets", supplies(0), `[{"id":"nets","from_cents":null,"to_cents":0}]`),
+      ("PUT", "/lines/nets", supplies(7), `[{"id":"nets","from_cents":0,"to_cents":7}]`),
+      ("PUT", "/lines/nets", supplies(7, `{"person":"cy"}`), "[]"),
+      ("DELETE", "/lines/nets", "", `[{"id":"nets","from_cents":7,"to_cents":null}]`),
+      ("POST", "/lead-change", ada_moves_west, "[]"),
+    ] {
+      expect office.call(method, "{path}{route}", body).json_at("changed_amounts") == changes
+    }
+  })
+}
+
 test "a person is removed only once their lines are, and a misspelled id is refused" {
   with_server(() => {
     office = add_office("north")
@@ -396,6 +412,7 @@ fn expect_report(report: Reply, before: Model, after: Model) {
   expect_items(report, "moved_staff", after.staff_moved_since(before))
   expect_items(report, "moved_lines", after.lines_moved_since(before))
   expect_items(report, "released_letters", after.released_since(before))
+  expect report.json_at("changed_amounts") == json.encode(after.amounts_changed_since(before))
 }
 
 // A proposal as it's sent to the server, and shown by it.

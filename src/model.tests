@@ -7,7 +7,7 @@ import ./overhead { Category, Rules }
 import ./proposal { Details, Holder, Institution, LeadChange, Line, Person, Proposal, Withdrawal }
 import ./samples { line, reef_study }
 import ./values { Cents, Code, Name }
-import ./views { Move, Renewal }
+import ./views { AmountChange, Move, Renewal }
 
 // ## Histories
 
@@ -292,6 +292,20 @@ pub fn Model.lines_moved_since(self, before: Model) -> List<Move> {
       to: try @spent_at(try @lines.get(id)),
     })
     .filter(move => move.from != move.to)
+}
+
+pub fn Model.amounts_changed_since(self, before: Model) -> List<AmountChange> {
+  var changes = Map<Code, AmountChange>()
+  for id, was in before.lines {
+    changes[id] = AmountChange { id, from_cents: was.amount_cents, to_cents: none }
+  }
+
+  for id, cost in @lines {
+    edit change = changes.get_or_insert(id, AmountChange { id, from_cents: none, to_cents: none })
+    change.to_cents = cost.amount_cents
+  }
+
+  changes.keys().sorted().map(id => changes[id]).filter(each => each.from_cents != each.to_cents)
 }
 
 // ## The program, in memory

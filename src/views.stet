@@ -7,7 +7,7 @@ import ./dossier { Dossier }
 import ./letters { Difference, Terms, has_letter, signer_of, takes_part }
 import ./proposal { Details, Institution, Line, Person, Proposal }
 import ./storage { Outcome }
-import ./values { Code, Name }
+import ./values { Cents, Code, Name }
 
 pub data ProposalView is Json {
   id: ProposalId,
@@ -100,6 +100,7 @@ pub data Report is Json {
   budget: Budget,
   moved_staff: List<Move>,
   moved_lines: List<Move>,
+  changed_amounts: List<AmountChange>,
   letters: Checklist,
   // Letters that were valid, and whose signers have left the proposal.
   released_letters: List<Terms>,
@@ -109,12 +110,17 @@ pub Report is row_ids.Searchable {
   skip budget
   skip moved_staff
   skip moved_lines
+  skip changed_amounts
   skip letters
   skip released_letters
 }
 
 // A person or a line, and the institutions that it moved between.
 pub data Move is Json { id: Code, from: Code, to: Code }
+
+// An amount is none if the line wasn't there, or is gone.
+pub data AmountChange { id: Code, from_cents: Cents?, to_cents: Cents? }
+pub AmountChange is Json { writes_null = true }
 
 pub fn Report.of(id: ProposalId, outcome: Outcome) -> Report {
   claim result.previous_total_cents == outcome.before.budget.total_cents
@@ -140,6 +146,7 @@ pub fn Report.of(id: ProposalId, outcome: Outcome) -> Report {
     budget: after.budget,
     moved_staff: staff_moves(before.proposal, after.proposal),
     moved_lines: line_moves(before.proposal, after.proposal),
+    changed_amounts: amount_changes(before.proposal, after.proposal),
     letters: Checklist.of(after),
     released_letters: before.valid.filter(terms => not terms.has_signer_among(after.required)),
   }
@@ -165,6 +172,18 @@ fn line_moves(before: Proposal, after: Proposal) -> List<Move> {
 
 fn Move.between(id: Code, from: Code, to: Code) -> Move? {
   if from == to { none } else { Move { id, from, to } }
+}
+
+fn amount_changes(before: Proposal, after: Proposal) -> List<AmountChange> {
+  ids = before.lines.keys() + after.lines.keys().filter(id => not before.lines.has(id))
+  ids
+    .map(id => AmountChange {
+      id,
+      from_cents: before.lines.get(id)?.amount_cents,
+      to_cents: after.lines.get(id)?.amount_cents,
+    })
+    .filter(change => change.from_cents != change.to_cents)
+    .sorted_by(change => change.id)
 }
 
 // ## What the claims mean
