@@ -41,7 +41,8 @@ again, because its letter's recipient changed.
 | `DELETE /proposals/:id` | | 204 |
 | `POST /proposals/:id/lead-change` | `new_lead`, `lead_investigator`, and optionally `moving_staff`, `moving_lines`, `former_lead_leaves` | A report |
 | `POST /proposals/:id/withdrawal` | `partner`, and the `successor` that takes its staff and lines | A report |
-| Either of those two, plus `/preview` | The same | The report, with nothing saved |
+| `POST /proposals/:id/revision` | `steps` | A report |
+| Any of those three, plus `/preview` | The same | The report, with nothing saved |
 | `POST /proposals/:id/letters` | A signed letter's terms, as `letters` lists them | 204 |
 | `PATCH /proposals/:id` | Any of `title`, `sponsor`, `deadline` | A report |
 | `PUT /proposals/:id/lead-investigator` | `person`, who works at the lead | A report |
@@ -58,6 +59,16 @@ for a line that wasn't there or is gone.
 
 A malformed body gets 400. A change that the proposal refuses gets 409, with a `code` such as
 `not_a_partner`, `outdated_letter` or `past_deadline`.
+
+A **revision** makes up to 1,000 `steps` in order, as one change. Each is an object with one key, and
+does what its route would. The first that's refused refuses them all, with a `field` like `steps[0]`.
+The letters, the report and the deadline are judged only on how the revision starts and ends.
+
+| A step's key | It holds |
+|-|-|
+| `lead_change`, `withdrawal`, `lead_investigator`, `details` (the `PATCH`) | That route's body |
+| `put_institution`, `put_person`, `put_line` | That route's body, plus `id` |
+| `remove_person`, `remove_line` | Just `id` |
 
 To retry a write safely, send an `Idempotency-Key` header. For a day, a repeat gets the first reply,
 or 409 `already_done` if that was over 1 MiB. Each office may have 2,048 MiB of replies kept in a

@@ -1,12 +1,14 @@
 // The routes that change a proposal. Each replies with the new total and the letters to sign.
-import json { Json }
 import server/db { Tx }
 import server/http
 import server/verbs { Verbs }
 import ./access { Bearer, Office, ProposalId }
 import ./dossier { Dossier }
-import ./proposal { Details, Institution, LeadChange, Line, Person, Proposal, Refusal, Withdrawal }
-import ./refusals { explained }
+import ./proposal {
+  Appointment, Details, Institution, LeadChange, Line, Person, Proposal, Refusal, Withdrawal,
+}
+import ./refusals { explained, explained_step }
+import ./revision { Revision }
 import ./storage
 import ./values { Code }
 import ./views { Report }
@@ -18,6 +20,8 @@ pub fn add_routes(edit router: http.Router<Bearer>) {
   router.query("POST /proposals/:id/lead-change/preview", preview_lead_change)
   router.change("POST /proposals/:id/withdrawal", withdraw)
   router.query("POST /proposals/:id/withdrawal/preview", preview_withdrawal)
+  router.change("POST /proposals/:id/revision", revise)
+  router.query("POST /proposals/:id/revision/preview", preview_revision)
 
   router.change("PATCH /proposals/:id", edit_details)
   router.change("PUT /proposals/:id/lead-investigator", appoint_investigator)
@@ -75,6 +79,22 @@ fn preview_withdrawal(
   preview(edit tx, office, id, draft => draft.withdraw(withdrawal))
 }
 
+// ## Revising
+
+fn revise(office: Office, edit tx: Tx, id: ProposalId, revision: Revision) -> Report {
+  Report.of(id, storage.update(edit tx, office, id, dossier => after_revision(dossier, revision)))
+}
+
+fn preview_revision(office: Office, edit tx: Tx, id: ProposalId, revision: Revision) -> Report {
+  Report.of(id, storage.preview(edit tx, office, id, dossier => after_revision(dossier, revision)))
+}
+
+// The letters are judged just once, so none is lost to a state that the steps only pass through.
+fn after_revision(dossier: Dossier, revision: Revision) -> Dossier {
+  changed = revision.applied_to(dossier.proposal) catch refused { fail explained_step(refused) }
+  dossier.revised(changed)
+}
+
 // ## Editing
 
 fn edit_details(office: Office, edit tx: Tx, id: ProposalId, patch: http.Patch<Details>) -> Report {
@@ -83,8 +103,6 @@ fn edit_details(office: Office, edit tx: Tx, id: ProposalId, patch: http.Patch<D
     revised(dossier, draft => draft.details = details)
   }))
 }
-
-data Appointment is Json { person: Code }
 
 fn appoint_investigator(office: Office, edit tx: Tx, id: ProposalId, new: Appointment) -> Report {
   apply(edit tx, office, id, draft => draft.appoint_investigator(new.person))

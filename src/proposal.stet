@@ -23,6 +23,8 @@ pub Holder is Json
 // One direct cost.
 pub data Line is Json { description: Name, category: Category, amount_cents: Cents, holder: Holder }
 
+pub data Appointment is Json { person: Code }
+
 pub type Refusal =
   | unknown_institution
   | unknown_person

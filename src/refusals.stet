@@ -1,9 +1,14 @@
 // What a client is told when a proposal refuses a change.
 import error
 import ./proposal { Refusal, max_institutions, max_lines, max_staff }
+import ./revision { RefusedStep }
 
 pub fn explained(refusal: Refusal) -> error.Error {
   error.conflict(sentence(refusal), code: "{refusal}")
+}
+
+pub fn explained_step(refused: RefusedStep) -> error.Error {
+  error.with_field(explained(refused.refusal), "steps[{refused.at}]")
 }
 
 fn sentence(refusal: Refusal) -> error.Sentence {
