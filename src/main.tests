@@ -10,7 +10,7 @@ import server/request_search
 import server/scenarios { Reply, TestClient, anonymous, as_user, kill, start, wait }
 import server/test_db
 import server/two_worlds
-import ./model { Edit, Model, Step, in_any_order }
+import ./model { Draft, Edit, Model, Step, as_revision, in_any_order }
 import ./overhead { Category }
 import ./proposal { Details, Institution, Line, Person }
 import ./samples
@@ -602,6 +602,7 @@ fn send(office: TestClient, path: Str, asked: Edit) -> Reply {
     :put_line(id, new) => office.put("{path}/lines/{id}", json.encode(new))
     :remove_line(id) => office.delete("{path}/lines/{id}")
     :set_sponsor(name) => office.patch(path, json.object().put("sponsor", name).finish())
+    :revise(edits) => previewed(office, "{path}/revision", json.encode(as_revision(edits)))
   }
 }
 
@@ -655,6 +656,7 @@ type History = List<Step> where it.size <= 24
 test "through any history, what's reported and what's saved match the model" (
   signers: u16,
   history: History,
+  last: Draft,
 ) {
   set_time_limit(10m)
   with_server(() => {
@@ -667,8 +669,8 @@ test "through any history, what's reported and what's saved match the model" (
     _ = office.post("{other_path}/letters", office.get(other_path).json_at("letters.unsigned.1"))
     other = office.get(other_path).body
 
-    for step in [Step.hire(:south, :west), :sign_some(signers)] + history {
-      if step.asked() is some(asked) {
+    for step in [Step.hire(:south, :west), :sign_some(signers)] + history + [Step.revise(last)] {
+      if step.asked(expected) is some(asked) {
         reply = send(office, path, asked)
         if expected.after(asked) is some(after) {
           expect_report(reply, expected, after)

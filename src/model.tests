@@ -1,10 +1,14 @@
 // A plain model that's written from the rules in README.md, and the histories that are tried on it.
 // It shares the program's records, but none of its edits or arithmetic, and has to stay that way.
+import format { Flat }
 import json { Json }
 import ./dossier { Dossier }
 import ./letters { Difference, Role, Terms }
 import ./overhead { Category, Rules }
-import ./proposal { Details, Holder, Institution, LeadChange, Line, Person, Proposal, Withdrawal }
+import ./proposal {
+  Appointment, Details, Holder, Institution, LeadChange, Line, Person, Proposal, Withdrawal,
+}
+import ./revision { NewDetails, Put, Removal, Revision }
 import ./samples { line, reef_study }
 import ./values { Cents, Code, Name }
 import ./views { AmountChange, Move, Renewal }
@@ -33,8 +37,12 @@ pub type Step =
   | pay(Item, Category, Cents, Researcher)
   | cut(Item)
   | change_sponsor(Bool)
+  | revise(Draft)
   | sign_some(u16)  // It has a bit for each letter that's needed.
   | sign_all
+
+// Most long revisions would be refused, so the steps that would be are usually left out.
+pub data Draft { steps: List<Step>, keeps_refused: Bool }
 
 // What a step asks of the proposal.
 pub type Edit =
@@ -47,8 +55,9 @@ pub type Edit =
   | put_line(Code, Line)
   | remove_line(Code)
   | set_sponsor(Name)
+  | revise(List<Edit>)
 
-pub fn Step.asked(self) -> Edit? {
+pub fn Step.asked(self, current: Model) -> Edit? {
   match self {
     :change_lead(campus, investigator, movers, item, former_lead_leaves) => :change_lead(
       LeadChange {
@@ -75,7 +84,37 @@ pub fn Step.asked(self) -> Edit? {
       :put_line(item.id, line(category, cents, :person(code(person.name))))
     :cut(item) => :remove_line(item.id)
     :change_sponsor(is_new) => :set_sponsor(if is_new { "Coast Fund" } else { "Ocean Fund" })
+    :revise(draft) => draft.asked(current)
     :sign_some(_) | :sign_all => none
+  }
+}
+
+fn Draft.asked(self, current: Model) -> Edit {
+  var edits = List<Edit>(), so_far = copy current
+  for step in @steps.filter(step => step is not :revise(_)) {
+    asked = step.asked(so_far) else continue
+    next = so_far.after(asked)
+    if next is not none or @keeps_refused { edits.push(asked) }
+    so_far = next else so_far
+  }
+
+  :revise(edits)
+}
+
+pub fn as_revision(edits: [Edit]) -> Revision {
+  Revision {
+    steps: edits.map(asked => match asked {
+      :change_lead(change) => revision.Step.lead_change(change)
+      :withdraw(withdrawal) => :withdrawal(withdrawal)
+      :put_institution(id, new) => :put_institution(Put { id, body: Flat(new) })
+      :put_person(id, new) => :put_person(Put { id, body: Flat(new) })
+      :remove_person(id) => :remove_person(Removal { id })
+      :appoint_investigator(person) => :lead_investigator(Appointment { person })
+      :put_line(id, new) => :put_line(Put { id, body: Flat(new) })
+      :remove_line(id) => :remove_line(Removal { id })
+      :set_sponsor(sponsor) => :details(NewDetails { sponsor })
+      :revise(..) => panic("a draft leaves out a revision within it")
+    }),
   }
 }
 
@@ -153,6 +192,9 @@ fn Model.apply(edit self, asked: Edit) -> Bool {
     :put_line(id, cost) => @lines[id] = cost
     :remove_line(id) => return @lines.swap_remove(id) is not none
     :set_sponsor(name) => @details.sponsor = name
+    :revise(edits) => for each in edits {
+      if not @apply(each) or not @fits_together() { return false }
+    }
   }
 
   true
@@ -321,6 +363,7 @@ fn make_edit(edit study: Proposal, asked: Edit) {
     :put_line(id, cost) => study.put_line(id, cost)
     :remove_line(id) => study.remove_line(id)
     :set_sponsor(name) => study.details.sponsor = name
+    :revise(edits) => study = as_revision(edits).applied_to(study)
   }
 }
 
@@ -329,10 +372,13 @@ pub fn in_any_order<T: Json>(items: [T]) -> List<Text> {
   items.map(item => json.encode(item)).sorted()
 }
 
-test "through any history, the budget and the letters match the model" (steps: List<Step>) {
+test "through any history, the budget and the letters match the model" (
+  steps: List<Step>,
+  last: Draft,
+) {
   var current = Dossier(reef_study()), model = Model.of(reef_study())
-  for step in [Step.sign_all] + steps {
-    if step.asked() is some(asked) {
+  for step in [Step.sign_all] + steps + [Step.revise(last)] {
+    if step.asked(model) is some(asked) {
       var study = copy current.proposal, was_refused = false
       make_edit(edit study, asked) catch _ { was_refused = true }
       expect was_refused == (model.after(asked) is none)
