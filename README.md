@@ -41,7 +41,7 @@ again, because its letter's recipient changed.
 | `DELETE /proposals/:id` | | 204 |
 | `POST /proposals/:id/lead-change` | `new_lead`, `lead_investigator`, and optionally `moving_staff`, `moving_lines`, `former_lead_leaves` | A report |
 | `POST /proposals/:id/withdrawal` | `partner`, and the `successor` that takes its staff and lines | A report |
-| `POST /proposals/:id/revision` | `steps` | A report |
+| `POST /proposals/:id/revision` | `steps`, and optionally `fit` | A report |
 | Any of those three, plus `/preview` | The same | The report, with nothing saved |
 | `POST /proposals/:id/letters` | A signed letter's terms, as `letters` lists them | 204 |
 | `PATCH /proposals/:id` | Any of `title`, `sponsor`, `deadline` | A report |
@@ -69,6 +69,15 @@ The letters, the report and the deadline are judged only on how the revision sta
 | `lead_change`, `withdrawal`, `lead_investigator`, `details` (the `PATCH`) | That route's body |
 | `put_institution`, `put_person`, `put_line` | That route's body, plus `id` |
 | `remove_person`, `remove_line` | Just `id` |
+
+Its `fit` comes after the steps, and has `ceiling_cents` and optionally `trim`, a list of
+`{"line", "floor_cents"}` that names no line twice. While the total is above the ceiling, the next
+line in `trim` is lowered to the largest amount that fits, but never below its floor, which is 0 by
+default. If that's not enough, the reply is 409 `over_ceiling`, and gives the lowest total that was
+reached. A line that isn't there gets 409 `unknown_line`. The `field` of both is `fit`.
+
+    curl $api/proposals/1/revision/preview -H "$office" --json '{"steps": [{"remove_line": {"id": "sonar"}}],
+      "fit": {"ceiling_cents": 33000000, "trim": [{"line": "boat", "floor_cents": 200000}, {"line": "ben-pay"}]}}'
 
 To retry a write safely, send an `Idempotency-Key` header. For a day, a repeat gets the first reply,
 or 409 `already_done` if that was over 1 MiB. Each office may have 2,048 MiB of replies kept in a

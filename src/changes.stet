@@ -4,11 +4,12 @@ import server/http
 import server/verbs { Verbs }
 import ./access { Bearer, Office, ProposalId }
 import ./dossier { Dossier }
+import ./fitting { Misfit }
 import ./proposal {
   Appointment, Details, Institution, LeadChange, Line, Person, Proposal, Refusal, Withdrawal,
 }
-import ./refusals { explained, explained_step }
-import ./revision { Revision }
+import ./refusals { explained, explained_misfit, explained_step }
+import ./revision { RefusedStep, Revision }
 import ./storage
 import ./values { Code }
 import ./views { Report }
@@ -91,7 +92,13 @@ fn preview_revision(office: Office, edit tx: Tx, id: ProposalId, revision: Revis
 
 // The letters are judged just once, so none is lost to a state that the steps only pass through.
 fn after_revision(dossier: Dossier, revision: Revision) -> Dossier {
-  changed = revision.applied_to(dossier.proposal) catch refused { fail explained_step(refused) }
+  changed = revision.applied_to(dossier.proposal) catch e {
+    fail match e {
+      RefusedStep(refused) => explained_step(refused)
+      Misfit(misfit) => explained_misfit(misfit)
+    }
+  }
+
   dossier.revised(changed)
 }
 

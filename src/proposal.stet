@@ -201,6 +201,12 @@ pub fn Proposal.put_line(edit self, id: Code, take line: Line) {
   @lines[id] = line
 }
 
+pub fn Proposal.set_amount(edit self, id: Code, cents: Cents) {
+  require @lines.has(id)
+
+  @lines[id].amount_cents = cents
+}
+
 pub fn Proposal.remove_line(edit self, id: Code) {
   claim succeeds == (old @lines).has(id)
   claim if fails { identical(self, old self) }

@@ -1,5 +1,6 @@
 // What a client is told when a proposal refuses a change.
 import error
+import ./fitting { Misfit }
 import ./proposal { Refusal, max_institutions, max_lines, max_staff }
 import ./revision { RefusedStep }
 
@@ -9,6 +10,18 @@ pub fn explained(refusal: Refusal) -> error.Error {
 
 pub fn explained_step(refused: RefusedStep) -> error.Error {
   error.with_field(explained(refused.refusal), "steps[{refused.at}]")
+}
+
+pub fn explained_misfit(misfit: Misfit) -> error.Error {
+  refused = match misfit {
+    :unknown_line => explained(:unknown_line)
+    :over_ceiling(cents) => error.conflict(
+      "The lowest total that can be reached is {cents} cents, which is above the ceiling.",
+      code: "over_ceiling",
+    )
+  }
+
+  error.with_field(refused, "fit")
 }
 
 fn sentence(refusal: Refusal) -> error.Sentence {

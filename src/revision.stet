@@ -1,12 +1,13 @@
 // Several changes to a proposal that are made as one.
 import format { Flat }
 import json { Json }
+import ./fitting { Fit }
 import ./proposal {
   Appointment, Details, Institution, LeadChange, Line, Person, Proposal, Refusal, Withdrawal,
 }
 import ./values { Code, Name }
 
-pub data Revision is Json { steps: Steps }
+pub data Revision is Json { steps: Steps, fit: Fit? = none }
 
 pub type Steps = List<StorableStep> where it.size <= 1_000
 
@@ -43,7 +44,8 @@ pub fn Revision.applied_to(self, proposal: Proposal) -> Proposal {
     step.make(edit draft) catch refusal { fail RefusedStep { at, refusal } }
   }
 
-  draft
+  fit = @fit else return draft
+  fit.applied_to(draft)
 }
 
 fn Step.make(self, edit draft: Proposal) {
