@@ -1,8 +1,8 @@
 // A proposal's subcontracts, overhead and total. They're never stored, so they can't be stale.
 import json { Json }
-import ./overhead { Rules }
+import ./overhead { Category, Rules }
 import ./proposal { Line, Proposal }
-import ./values { Code }
+import ./values { Cents, Code }
 
 // What one institution keeps for itself.
 pub data Share is Json {
@@ -71,13 +71,25 @@ pub fn Budget.of(proposal: Proposal) -> Budget {
   }
 }
 
-// Each institution's lines. One that has none is left out.
-type Groups = Map<Code, List<Line>>
+// All that a budget needs of a line. A fit works out many budgets, so none copies a line's text.
+data Cost { category: Category, amount_cents: Cents }
+
+fn Cost.of(line: Line) -> Cost {
+  Cost { category: line.category, amount_cents: line.amount_cents }
+}
+
+// Each institution's costs. One that has none is left out.
+type Groups = Map<Code, List<Cost>>
 
 fn lines_by_spender(proposal: Proposal) -> Groups {
   claim every id: Code { is_group_of(proposal, result, id) }
 
-  proposal.lines.values().group_by(line => copy proposal.spender(line))
+  var groups = Map<Code, List<Cost>>()
+  for _, line in proposal.lines {
+    groups.get_or_insert(proposal.spender(line), []).push(Cost.of(line))
+  }
+
+  groups
 }
 
 fn subcontract(proposal: Proposal, groups: Groups, institution: Code) -> Subcontract {
@@ -158,7 +170,9 @@ pub spec fn is_spent_at(proposal: Proposal, line: Line, institution: Code) -> Bo
 
 spec fn is_group_of(proposal: Proposal, groups: Groups, institution: Code) -> Bool {
   (groups.get(institution) else [])
-    == proposal.lines.values().filter(line => is_spent_at(proposal, line, institution))
+    == proposal.lines.values()
+      .filter(line => is_spent_at(proposal, line, institution))
+      .map(line => Cost.of(line))
 }
 
 // ## Why the shares add up

@@ -21,8 +21,12 @@ pub fn add_routes(edit router: http.Router<Bearer>) {
   router.query("POST /proposals/:id/lead-change/preview", preview_lead_change)
   router.change("POST /proposals/:id/withdrawal", withdraw)
   router.query("POST /proposals/:id/withdrawal/preview", preview_withdrawal)
-  router.change("POST /proposals/:id/revision", revise)
-  router.query("POST /proposals/:id/revision/preview", preview_revision)
+
+  // The largest revision takes about 0.1 s, which is too near the usual limit on a slow machine.
+  router.with(http.Options { cpu: 5s }, group => {
+    group.change("POST /proposals/:id/revision", revise)
+    group.query("POST /proposals/:id/revision/preview", preview_revision)
+  })
 
   router.change("PATCH /proposals/:id", edit_details)
   router.change("PUT /proposals/:id/lead-investigator", appoint_investigator)

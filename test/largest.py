@@ -11,13 +11,18 @@ from concurrent.futures import ThreadPoolExecutor
 ADMIN_TOKEN = "an-admin-token-for-this-script"
 INSTITUTIONS, STAFF, LINES, MOST_CENTS = 100, 500, 5000, 100_000_000_000
 DIRECT_CENTS = LINES * MOST_CENTS
+STEPS, REVISION_SECONDS = 1000, 5
+
+
+def encode(body):
+    return json.dumps(body, ensure_ascii=False, separators=(",", ":")).encode()
 
 
 def call(token, method, path, body=None, status=200):
     request = urllib.request.Request(
         os.environ["URL"] + path,
         method=method,
-        data=None if body is None else json.dumps(body, ensure_ascii=False).encode(),
+        data=None if body is None else encode(body),
         headers={"authorization": f"Bearer {token}", "content-type": "application/json"},
     )
     began = time.monotonic()
@@ -73,6 +78,45 @@ def check_budget(reply):
     assert budget["total_cents"] == 4 * at_lead + 16 * (DIRECT_CENTS - at_lead) < 2**53
 
 
+def costly_steps():
+    """Yields a list of each kind of step that looks through every line. They keep every cost."""
+    first, second, last = code(0), code(1), code(STAFF - 1)
+
+    def promote(lead, **more):
+        return {"lead_change": {"new_lead": lead, "lead_investigator": first, **more}}
+
+    def rejoin(partner):
+        return {"put_institution": {"id": partner, "name": "A", "overhead": {"rate_percent": 300}}}
+
+    yield [promote(second), promote(first)]
+    yield [
+        *[promote(second, former_lead_leaves=True), rejoin(first)],
+        *[promote(first, former_lead_leaves=True), rejoin(second)],
+    ]
+    yield [{"withdrawal": {"partner": second, "successor": code(2)}}, rejoin(second)]
+    yield [
+        {"remove_person": {"id": last}},
+        {"put_person": {"id": last, "name": "A", "institution": first}},
+    ]
+
+
+def revise(token, proposal, steps):
+    """Repeats the steps to the limit, and trims every line, so that every row is saved again."""
+    path = f"/proposals/{call(token, 'POST', '/proposals', proposal, 201)['id']}/revision"
+    steps = steps * (STEPS // len(steps))
+    trim = [{"line": id, "floor_cents": 1} for id in proposal["lines"]]
+    ceiling = 1_000_000_000
+    reports = []
+    for route in [f"{path}/preview", path]:
+        began = time.monotonic()
+        body = {"steps": steps, "fit": {"ceiling_cents": ceiling, "trim": trim}}
+        reports.append(call(token, "POST", route, body))
+        assert time.monotonic() - began < REVISION_SECONDS
+
+    assert reports[0] == reports[1] and len(reports[0]["changed_amounts"]) == LINES
+    assert ceiling - 16 < reports[0]["budget"]["total_cents"] <= ceiling
+
+
 def run():
     office = call(ADMIN_TOKEN, "POST", "/offices", {"name": name(0)}, 201)["id"]
     token = call(ADMIN_TOKEN, "POST", f"/offices/{office}/token", status=201)["token"]
@@ -121,6 +165,11 @@ def run():
     assert send("DELETE", f"/staff/{code(2)}", status=409)["code"] == "person_has_lines"
     send("DELETE", "", status=204)
 
+    # The last person holds no line, so that they can be removed.
+    lines = {code(n): {**line(n), "holder": {"person": code(n % (STAFF - 1))}} for n in range(LINES)}
+    for steps in costly_steps():
+        revise(token, {**proposal, "lines": lines}, steps)
+
     # The largest lead change also names each line, which it can only do if no person holds them.
     for cost in proposal["lines"].values():
         cost["holder"] = {"institution": code(0)}
@@ -128,6 +177,9 @@ def run():
     report = send("POST", "/lead-change", {**lead_change, "moving_lines": list(proposal["lines"])})
     assert len(report["moved_lines"]) == LINES
     check_budget(report)
+
+    # Here every step that passes on the lead moves every line.
+    revise(token, proposal, list(costly_steps())[1])
 
 
 server = subprocess.Popen([os.environ["PROGRAM"]], env={**os.environ, "ADMIN_TOKEN": ADMIN_TOKEN})
