@@ -697,7 +697,8 @@ fn send(office: TestClient, path: Str, asked: Edit) -> Reply {
     :put_line(id, new) => office.put("{path}/lines/{id}", json.encode(new))
     :remove_line(id) => office.delete("{path}/lines/{id}")
     :set_sponsor(name) => office.patch(path, json.object().put("sponsor", name).finish())
-    :revise(edits) => previewed(office, "{path}/revision", json.encode(as_revision(edits)))
+    :revise(edits, fit) =>
+      previewed(office, "{path}/revision", json.encode(as_revision(edits, fit)))
   }
 }
 
@@ -832,6 +833,43 @@ test "edits and a letter that race a lead change take turns with it" {
     expect shown.int_at("budget.total_cents") == 359_500_00 + steps
     expect shown.int_at("budget.direct_cents") == 235_003_00
     expect test_db.rows("select id from letter where not is_void").is_empty()
+  })
+}
+
+test "revisions that race take turns, so that each is fitted to what the others saved" {
+  with_signed_study((office, path) => {
+    reports = tasks.map_index(4, at => {
+      nets = step_for("put_line", "nets-{at}", supplies(1_000_00))
+      office.post("{path}/revision", fitted([nets], 359_500_00, `[{"line":"sonar"}]`))
+    })
+
+    expect reports.all(report => report.int_at("budget.total_cents") == 359_500_00)
+    shown = office.get(path)
+    expect shown.int_at("lines.sonar.amount_cents") == 30_000_00 - 4 * 1_500_00
+    expect shown.int_at("budget.total_cents") == 359_500_00
+    expect shown.int_at("letters.valid.size") == 7
+  })
+}
+
+test "whatever fails, a revision is saved whole or not at all, and a retry gets its report" {
+  set_time_limit(10m)
+  with_server(() => {
+    office = add_office("north")
+    path = add_study(office)
+    _ = office.post("{path}/letters", office.get(path).json_at("letters.unsigned.1"))
+    before = office.get(path).body
+    retrying = office.with_header("idempotency-key", "revise")
+    steps = [step("withdrawal", south_drops_out), to_west]
+    body = fitted(steps, 359_500_00, `[{"line":"boat"},{"line":"sonar"}]`)
+
+    _ = simulate(() => retrying.post("{path}/revision", body))
+    interrupted = office.get(path).body
+
+    report = retrying.post("{path}/revision", body)
+    expect report.int_at("previous_total_cents") == 359_500_00
+    expect listed(report, "changed_amounts", "id") == "boat sonar"
+    expect listed(report, "released_letters", "signer") == "south"
+    expect interrupted == before or interrupted == office.get(path).body
   })
 }
 

@@ -3,6 +3,7 @@
 import format { Flat }
 import json { Json }
 import ./dossier { Dossier }
+import ./fitting { Fit, Trim }
 import ./letters { Difference, Role, Terms }
 import ./overhead { Category, Rules }
 import ./proposal {
@@ -42,7 +43,13 @@ pub type Step =
   | sign_all
 
 // Most long revisions would be refused, so the steps that would be are usually left out.
-pub data Draft { steps: List<Step>, keeps_refused: Bool }
+pub data Draft { steps: List<Step>, keeps_refused: Bool, squeeze: Squeeze? }
+
+// A fit, in proportion to the proposal. Each floor is some tenths of its line, and the ceiling is
+// within a cent of some tenths of the way from the lowest total that they allow to the highest.
+data Squeeze { floors: List<(Item, Tenths)>, ceiling: Tenths, off_by: Nudge }
+type Tenths = Int where 0 <= it <= 11
+type Nudge = Int where -1 <= it <= 1
 
 // What a step asks of the proposal.
 pub type Edit =
@@ -55,7 +62,7 @@ pub type Edit =
   | put_line(Code, Line)
   | remove_line(Code)
   | set_sponsor(Name)
-  | revise(List<Edit>)
+  | revise(List<Edit>, Fit?)
 
 pub fn Step.asked(self, current: Model) -> Edit? {
   match self {
@@ -98,10 +105,27 @@ fn Draft.asked(self, current: Model) -> Edit {
     so_far = next else so_far
   }
 
-  :revise(edits)
+  :revise(edits, @squeeze.map(squeeze => squeeze.asked(so_far, @keeps_refused)))
 }
 
-pub fn as_revision(edits: [Edit]) -> Revision {
+fn Squeeze.asked(self, current: Model, keeps_refused: Bool) -> Fit {
+  var trim = List<Trim>(), lowest = copy current
+  for (item, tenths) in @floors {
+    if trim.any(earlier => earlier.line == item.id) { continue }
+    if edit lowest.lines.get(item.id) is some(cost) {
+      floor_cents = Cents.of(cost.amount_cents * tenths / 10) else cost.amount_cents
+      trim.push(Trim { line: item.id, floor_cents })
+      cost.amount_cents = min(cost.amount_cents, floor_cents)
+    } else if keeps_refused {
+      trim.push(Trim { line: item.id })
+    }
+  }
+
+  (low, high) = (lowest.total_cents(), current.total_cents())
+  Fit { ceiling_cents: max(low + (high - low) * @ceiling / 10 + @off_by, 0), trim }
+}
+
+pub fn as_revision(edits: [Edit], fit: Fit?) -> Revision {
   Revision {
     steps: edits.map(asked => match asked {
       :change_lead(change) => revision.Step.lead_change(change)
@@ -115,6 +139,7 @@ pub fn as_revision(edits: [Edit]) -> Revision {
       :set_sponsor(sponsor) => :details(NewDetails { sponsor })
       :revise(..) => panic("a draft leaves out a revision within it")
     }),
+    fit,
   }
 }
 
@@ -192,12 +217,37 @@ fn Model.apply(edit self, asked: Edit) -> Bool {
     :put_line(id, cost) => @lines[id] = cost
     :remove_line(id) => return @lines.swap_remove(id) is not none
     :set_sponsor(name) => @details.sponsor = name
-    :revise(edits) => for each in edits {
-      if not @apply(each) or not @fits_together() { return false }
+    :revise(edits, fit) => {
+      for each in edits {
+        if not @apply(each) or not @fits_together() { return false }
+      }
+
+      if fit is some(wanted) { return @fit_to(wanted) }
     }
   }
 
   true
+}
+
+fn Model.fit_to(edit self, fit: Fit) -> Bool {
+  if fit.trim.any(trim => not @lines.has(trim.line)) { return false }
+  for Trim { line: id, floor_cents } in fit.trim {
+    was = @lines[id].amount_cents
+    if @total_cents() <= fit.ceiling_cents or was <= floor_cents { continue }
+
+    // It's cut to its floor, and then given back all that fits, a digit at a time.
+    @lines[id].amount_cents = floor_cents
+    for digit in reverse 0..12 {
+      while @lines[id].amount_cents + 10.pow(digit) <= was {
+        var more = copy self
+        more.lines[id].amount_cents += 10.pow(digit)
+        if more.total_cents() > fit.ceiling_cents { break }
+        self = more
+      }
+    }
+  }
+
+  @total_cents() <= fit.ceiling_cents
 }
 
 fn Model.hand_over(edit self, from: Code, to: Code) {
@@ -363,7 +413,7 @@ fn make_edit(edit study: Proposal, asked: Edit) {
     :put_line(id, cost) => study.put_line(id, cost)
     :remove_line(id) => study.remove_line(id)
     :set_sponsor(name) => study.details.sponsor = name
-    :revise(edits) => study = as_revision(edits).applied_to(study)
+    :revise(edits, fit) => study = as_revision(edits, fit).applied_to(study)
   }
 }
 
