@@ -85,7 +85,12 @@ fn lines_by_spender(proposal: Proposal) -> Groups {
   claim every id: Code { is_group_of(proposal, result, id) }
 
   var groups = Map<Code, List<Cost>>()
-  for _, line in proposal.lines {
+  for at in 0..proposal.lines.size {
+    invariant every id: Code {
+      (groups.get(id) else []) == costs_at(proposal, proposal.lines.values()[..at], id)
+    }
+
+    line = proposal.lines.value_at(at)
     groups.get_or_insert(proposal.spender(line), []).push(Cost.of(line))
   }
 
@@ -169,10 +174,11 @@ pub spec fn is_spent_at(proposal: Proposal, line: Line, institution: Code) -> Bo
 }
 
 spec fn is_group_of(proposal: Proposal, groups: Groups, institution: Code) -> Bool {
-  (groups.get(institution) else [])
-    == proposal.lines.values()
-      .filter(line => is_spent_at(proposal, line, institution))
-      .map(line => Cost.of(line))
+  (groups.get(institution) else []) == costs_at(proposal, proposal.lines.values(), institution)
+}
+
+spec fn costs_at(proposal: Proposal, lines: [Line], institution: Code) -> [Cost] {
+  lines.filter(line => is_spent_at(proposal, line, institution)).map(line => Cost.of(line))
 }
 
 // ## Why the shares add up

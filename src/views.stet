@@ -132,6 +132,10 @@ pub fn Report.of(id: ProposalId, outcome: Outcome) -> Report {
         == is_line_move(outcome.before.proposal, outcome.after.proposal, move)
   }
 
+  claim lists_amount_changes(
+    outcome.before.proposal, outcome.after.proposal, result.changed_amounts,
+  )
+
   // Nobody is released from a letter that didn't bind them, or while they're still taking part.
   claim every terms: Terms {
     result.released_letters.has(terms)
@@ -175,18 +179,37 @@ fn Move.between(id: Code, from: Code, to: Code) -> Move? {
 }
 
 fn amount_changes(before: Proposal, after: Proposal) -> List<AmountChange> {
-  ids = before.lines.keys() + after.lines.keys().filter(id => not before.lines.has(id))
-  ids
-    .map(id => AmountChange {
-      id,
-      from_cents: before.lines.get(id)?.amount_cents,
-      to_cents: after.lines.get(id)?.amount_cents,
-    })
-    .filter(change => change.from_cents != change.to_cents)
-    .sorted_by(change => change.id)
+  claim lists_amount_changes(before, after, result)
+
+  all = before.lines.keys() + after.lines.keys().filter(id => not before.lines.has(id))
+  prove all.all_distinct(id => id)
+  differing =
+    all.filter(id => before.lines.get(id)?.amount_cents != after.lines.get(id)?.amount_cents)
+  prove differing.all_distinct(id => id)
+  ids = differing.sorted()
+  prove ids.all_distinct(id => id)
+  prove every at in 1..ids.size { ids[at - 1] < ids[at] }
+  prove every id: Code {
+    ids.has(id) == (before.lines.get(id)?.amount_cents != after.lines.get(id)?.amount_cents)
+  }
+
+  ids.map(id => AmountChange {
+    id,
+    from_cents: before.lines.get(id)?.amount_cents,
+    to_cents: after.lines.get(id)?.amount_cents,
+  })
 }
 
 // ## What the claims mean
+
+spec fn lists_amount_changes(before: Proposal, after: Proposal, changes: [AmountChange]) -> Bool {
+  (every change: AmountChange {
+    changes.has(change)
+      == (change.from_cents != change.to_cents
+        and change.from_cents == before.lines.get(change.id)?.amount_cents
+        and change.to_cents == after.lines.get(change.id)?.amount_cents)
+  }) and every at in 1..changes.size { changes[at - 1].id < changes[at].id }
+}
 
 spec fn is_staff_move(before: Proposal, after: Proposal, move: Move) -> Bool {
   move.from != move.to
