@@ -50,6 +50,8 @@ pub fn Budget.of(proposal: Proposal) -> Budget {
       + result.lead.overhead_cents
       + result.subcontracts.sum(each => each.amount_cents)
 
+  claim result.total_cents == total_of(proposal)
+
   groups = lines_by_spender(proposal)
   lead_rules = proposal.institutions[proposal.lead].overhead
   subcontracts = proposal.partners().map(partner => subcontract(proposal, groups, partner))
@@ -59,6 +61,18 @@ pub fn Budget.of(proposal: Proposal) -> Budget {
   proof shares_add_up(proposal, proposal.lines.values())
   prove subcontracts.map(each => each.partner.direct_cents)
     == proposal.partners().map(id => direct_at(proposal, proposal.lines.values(), id))
+
+  prove every each in subcontracts {
+    each.amount_cents == asked_by(proposal, each.partner.institution, 0)
+  } by {
+    asks_by_the_rules(proposal, each.partner, 0)
+  }
+
+  proof asks_by_the_rules(proposal, lead, covered)
+  prove subcontracts.map(each => each.amount_cents)
+    == proposal.partners().map(id => asked_by(proposal, id, 0))
+  prove subcontracts.map(each => capped(proposal, each))
+    == proposal.partners().map(id => up_to_cap(proposal, asked_by(proposal, id, 0)))
 
   direct_cents = lead.direct_cents + subcontracts.sum(each => each.partner.direct_cents)
   overhead_cents = lead.overhead_cents + subcontracts.sum(each => each.partner.overhead_cents)
@@ -130,6 +144,36 @@ fn share(
 
 // ## What the claims mean
 
+// The total, with no limit on its arithmetic, for claims about budgets that are never worked out.
+pub spec fn total_of(proposal: Proposal) -> Int {
+  partners = proposal.institutions.keys().filter(id => id != proposal.lead)
+  covered = partners.sum(id => up_to_cap(proposal, asked_by(proposal, id, 0)))
+  asked_by(proposal, proposal.lead, covered) + partners.sum(id => asked_by(proposal, id, 0))
+}
+
+// An institution's direct costs and its overhead.
+spec fn asked_by(proposal: Proposal, id: Code, covered_subcontract_cents: Int) -> Int {
+  institution = proposal.institutions.get(id) else return 0
+  lines = proposal.lines.values()
+  base = covered_at(proposal, lines, id, institution.overhead) + covered_subcontract_cents
+  direct_at(proposal, lines, id)
+    + (base * institution.overhead.rate_percent.units + 5_000).floor_div(10_000)
+}
+
+// One proposal is the other, with the same or a lower amount on each line.
+pub spec fn is_cut_from(less: Proposal, more: Proposal) -> Bool {
+  (less.details, less.lead, less.lead_investigator)
+      == (more.details, more.lead, more.lead_investigator)
+    and identical(less.institutions, more.institutions)
+    and identical(less.staff, more.staff)
+    and less.lines.keys() == more.lines.keys()
+    and every id, line in less.lines {
+      more.lines.get(id) is some(was)
+        and line == Line { ..was, amount_cents: line.amount_cents }
+        and line.amount_cents <= was.amount_cents
+    }
+}
+
 spec fn is_by_the_rules(proposal: Proposal, part: Share, covered_subcontract_cents: Int) -> Bool {
   institution = proposal.institutions.get(part.institution) else return false
   rules = institution.overhead
@@ -143,9 +187,12 @@ spec fn is_by_the_rules(proposal: Proposal, part: Share, covered_subcontract_cen
 }
 
 spec fn capped(proposal: Proposal, paid: Subcontract) -> Int {
-  cap = proposal.institutions[proposal.lead].overhead.subcontract_cap_cents
-    else return paid.amount_cents
-  min(paid.amount_cents, cap)
+  up_to_cap(proposal, paid.amount_cents)
+}
+
+spec fn up_to_cap(proposal: Proposal, cents: Int) -> Int {
+  cap = proposal.institutions[proposal.lead].overhead.subcontract_cap_cents else return cents
+  min(cents, cap)
 }
 
 spec fn direct_at(proposal: Proposal, lines: [Line], institution: Code) -> Int {
@@ -224,7 +271,59 @@ proof fn one_and_the_rest(proposal: Proposal, one: Code, cents: fn(Code) -> Int)
   }
 }
 
+proof fn asks_by_the_rules(proposal: Proposal, part: Share, covered_subcontract_cents: Int) {
+  require is_by_the_rules(proposal, part, covered_subcontract_cents)
+  claim part.direct_cents + part.overhead_cents
+    == asked_by(proposal, part.institution, covered_subcontract_cents)
+}
+
 // ## What must never happen
+
+// No rate, cap or rounding makes a proposal cost more when its lines are cut.
+pub proof fn cuts_never_raise_the_total(less: Proposal, more: Proposal) {
+  require is_cut_from(less, more)
+  claim total_of(less) <= total_of(more)
+
+  partners = more.institutions.keys().filter(id => id != more.lead)
+  prove every id in partners { asked_by(less, id, 0) <= asked_by(more, id, 0) } by {
+    asks_no_more(less, more, id, 0, 0)
+  }
+
+  sum_le(partners, id => asked_by(less, id, 0), id => asked_by(more, id, 0))
+  sum_le(
+    partners,
+    id => up_to_cap(less, asked_by(less, id, 0)),
+    id => up_to_cap(more, asked_by(more, id, 0)),
+  )
+  asks_no_more(
+    less,
+    more,
+    more.lead,
+    partners.sum(id => up_to_cap(less, asked_by(less, id, 0))),
+    partners.sum(id => up_to_cap(more, asked_by(more, id, 0))),
+  )
+}
+
+proof fn asks_no_more(
+  less: Proposal,
+  more: Proposal,
+  id: Code,
+  less_covered: Int,
+  more_covered: Int,
+) {
+  require is_cut_from(less, more), less_covered <= more_covered, more.institutions.has(id)
+  claim asked_by(less, id, less_covered) <= asked_by(more, id, more_covered)
+
+  (low, high, rules) = (less.lines.values(), more.lines.values(), more.institutions[id].overhead)
+  prove low.size == high.size
+  prove every at in 0..low.size {
+    low[at].category == high[at].category
+      and spent_at(less, low[at], id) <= spent_at(more, high[at], id)
+  }
+
+  prove direct_at(less, low, id) <= direct_at(more, high, id)
+  prove covered_at(less, low, id, rules) <= covered_at(more, high, id, rules)
+}
 
 // Whatever rules are entered, the total covers every direct cost and each partner's subcontract.
 pub proof fn nobody_is_out_of_pocket(proposal: Proposal) {
