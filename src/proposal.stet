@@ -203,6 +203,10 @@ pub fn Proposal.put_line(edit self, id: Code, take line: Line) {
 
 pub fn Proposal.set_amount(edit self, id: Code, cents: Cents) {
   require @lines.has(id)
+  claim @lines.keys() == (old @lines).keys()
+  claim @lines.get(id) == Line { ..(old @lines)[id], amount_cents: cents }
+  claim differs_only_at(id, old @lines, @lines)
+  claim identical(self, Proposal { ..old self, lines: @lines })
 
   @lines[id].amount_cents = cents
 }
