@@ -5,6 +5,7 @@ import server/verbs { Verbs }
 import ./access { Bearer, Office, ProposalId }
 import ./dossier { Dossier }
 import ./fitting { Misfit }
+import ./letters { Terms }
 import ./proposal {
   Appointment, Details, Institution, LeadChange, Line, Person, Proposal, Refusal, Withdrawal,
 }
@@ -87,6 +88,11 @@ fn preview_withdrawal(
 // ## Revising
 
 fn revise(office: Office, edit tx: Tx, id: ProposalId, revision: Revision) -> Report {
+  claim if succeeds and revision.fit is some(fit) { result.budget.total_cents <= fit.ceiling_cents }
+  claim if succeeds {
+    every change in result.changed_amounts { revision.mentions_line(change.id) }
+  }
+
   Report.of(id, storage.update(edit tx, office, id, dossier => after_revision(dossier, revision)))
 }
 
@@ -96,6 +102,16 @@ fn preview_revision(office: Office, edit tx: Tx, id: ProposalId, revision: Revis
 
 // The letters are judged just once, so none is lost to a state that the steps only pass through.
 fn after_revision(dossier: Dossier, revision: Revision) -> Dossier {
+  claim if succeeds {
+    identical(result.proposal, revision.applied_to(dossier.proposal))
+  }
+
+  claim if succeeds {
+    every terms: Terms {
+      result.valid.has(terms) == (dossier.valid.has(terms) and result.required.has(terms))
+    }
+  }
+
   changed = revision.applied_to(dossier.proposal) catch e {
     fail match e {
       RefusedStep(refused) => explained_step(refused)

@@ -1,7 +1,7 @@
 // Several changes to a proposal that are made as one.
 import format { Flat }
 import json { Json }
-import ./fitting { Fit }
+import ./fitting { Fit, names }
 import ./proposal {
   Appointment, Details, Institution, LeadChange, Line, Person, Proposal, Refusal, Withdrawal,
 }
@@ -39,16 +39,42 @@ pub data Removal { id: Code }
 pub data RefusedStep { at: Int, refusal: Refusal }
 
 pub fn Revision.applied_to(self, proposal: Proposal) -> Proposal {
-  var draft = copy proposal
-  for at, step in @steps {
-    step.make(edit draft) catch refusal { fail RefusedStep { at, refusal } }
+  claim if succeeds {
+    after_steps(proposal, @steps) returns draft and match @fit {
+      some(fit) => fit.is_met_by(result, draft)
+      none => identical(result, draft)
+    }
   }
 
+  claim if succeeds {
+    every id: Code { @mentions_line(id) or has_same_cost(proposal, result, id) }
+  }
+
+  draft = after_steps(proposal, @steps)
   fit = @fit else return draft
   fit.applied_to(draft)
 }
 
+fn after_steps(proposal: Proposal, steps: Steps) -> Proposal {
+  claim if succeeds {
+    every id: Code { sets_line(steps, id) or has_same_cost(proposal, result, id) }
+  }
+
+  var draft = copy proposal
+  for at, step in steps {
+    invariant every id: Code {
+      sets_line(steps[..at], id) or has_same_cost(proposal, draft, id)
+    }
+
+    step.make(edit draft) catch refusal { fail RefusedStep { at, refusal } }
+  }
+
+  draft
+}
+
 fn Step.make(self, edit draft: Proposal) {
+  claim every id: Code { @sets_line(id) or has_same_cost(old draft, draft, id) }
+
   match self {
     :lead_change(change) => draft.change_lead(change)
     :withdrawal(withdrawal) => draft.withdraw(withdrawal)
@@ -68,4 +94,24 @@ fn NewDetails.applied_to(self, details: Details) -> Details {
     sponsor: @sponsor else details.sponsor,
     deadline: @deadline else details.deadline,
   }
+}
+
+// ## What the claims mean
+
+pub spec fn Revision.mentions_line(self, id: Code) -> Bool {
+  sets_line(@steps, id) or (@fit is some(fit) and names(fit.trim, id))
+}
+
+spec fn sets_line(steps: [StorableStep], id: Code) -> Bool {
+  any step in steps { step.sets_line(id) }
+}
+
+spec fn Step.sets_line(self, id: Code) -> Bool {
+  (self is :put_line(put) and put.id == id) or (self is :remove_line(removal) and removal.id == id)
+}
+
+// The line is in neither proposal, or differs only in its holder.
+spec fn has_same_cost(before: Proposal, after: Proposal, id: Code) -> Bool {
+  was = before.lines.get(id) else return not after.lines.has(id)
+  after.lines.get(id) is some(line) and line == Line { ..was, holder: line.holder }
 }

@@ -74,6 +74,8 @@ pub fn update(
     access.lock_office(_, office) returned _ and lock_proposal(_, _, id) returned _
   }
 
+  claim if succeeds { identical(result.after, change(result.before)) }
+
   // The change that's reported is the one that's sent to the database, and it wasn't late.
   claim if succeeds {
     check_deadline(result.after) returned _
