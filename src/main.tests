@@ -500,6 +500,21 @@ test "a revision can cut a partner's work before it withdraws" {
   })
 }
 
+test "a removal doesn't shuffle a revision's moves" {
+  with_signed_study((office, path) => {
+    north_leaves = to_west.replace("}}", `,"moving_staff":["di"],"former_lead_leaves":true}}`)
+    report = previewed(office, "{path}/revision", revision([
+      step_for("remove_line", "ada-pay"),
+      step("lead_investigator", `{"person":"ben"}`),
+      step_for("remove_person", "ada"),
+      north_leaves.replace(`"ada"`, `"cy"`),
+    ]))
+
+    expect listed(report, "moved_staff", "id") == "ben di"
+    expect listed(report, "moved_lines", "id") == "ben-pay di-pay sonar"
+  })
+}
+
 test "the first step that's refused is named, and nothing of its revision is saved" {
   with_signed_study((office, path) => {
     body = revision([step_for("remove_line", "boat"), step_for("remove_person", "di"), to_north])

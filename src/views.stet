@@ -159,8 +159,8 @@ pub fn Report.of(id: ProposalId, outcome: Outcome) -> Report {
 fn staff_moves(before: Proposal, after: Proposal) -> List<Move> {
   claim every move: Move { result.has(move) == is_staff_move(before, after, move) }
 
-  after.staff.filter_map((id, person) => {
-    was = try before.staff.get(id)
+  before.staff.filter_map((id, was) => {
+    person = try after.staff.get(id)
     Move.between(id, was.institution, person.institution)
   })
 }
@@ -168,8 +168,8 @@ fn staff_moves(before: Proposal, after: Proposal) -> List<Move> {
 fn line_moves(before: Proposal, after: Proposal) -> List<Move> {
   claim every move: Move { result.has(move) == is_line_move(before, after, move) }
 
-  after.lines.filter_map((id, line) => {
-    was = try before.lines.get(id)
+  before.lines.filter_map((id, was) => {
+    line = try after.lines.get(id)
     Move.between(id, before.spender(was), after.spender(line))
   })
 }
