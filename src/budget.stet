@@ -290,11 +290,6 @@ pub proof fn cuts_never_raise_the_total(less: Proposal, more: Proposal) {
   }
 
   sum_le(partners, id => asked_by(less, id, 0), id => asked_by(more, id, 0))
-  sum_le(
-    partners,
-    id => up_to_cap(less, asked_by(less, id, 0)),
-    id => up_to_cap(more, asked_by(more, id, 0)),
-  )
   asks_no_more(
     less,
     more,
@@ -315,7 +310,6 @@ proof fn asks_no_more(
   claim asked_by(less, id, less_covered) <= asked_by(more, id, more_covered)
 
   (low, high, rules) = (less.lines.values(), more.lines.values(), more.institutions[id].overhead)
-  prove low.size == high.size
   prove every at in 0..low.size {
     low[at].category == high[at].category
       and spent_at(less, low[at], id) <= spent_at(more, high[at], id)

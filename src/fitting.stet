@@ -211,15 +211,6 @@ proof fn nothing_is_taken(proposal: Proposal, trims: [Trim]) {
 proof fn is_trimmed_in_order(after: Proposal, before: Proposal, trims: [Trim], cents: Int) {
   require is_trimmed(after, before, trims, cents)
   claim is_allowed(after, before, trims) and is_in_order(after, before, trims)
-
-  prove every at in 0..trims.size {
-    every earlier in 0..at {
-      spare_in(before, trims[..earlier]) + spare(before, trims[earlier])
-        <= spare_in(before, trims[..at])
-    }
-  } by {
-    spares_add_up(before, trims, earlier, at)
-  }
 }
 
 proof fn nothing_is_lower(lowest: Proposal, before: Proposal, trims: [Trim]) {
@@ -227,16 +218,10 @@ proof fn nothing_is_lower(lowest: Proposal, before: Proposal, trims: [Trim]) {
   claim is_lowest_total(total_of(lowest), before, trims)
 
   is_trimmed_in_order(lowest, before, trims, spare_in(before, trims))
-  prove every at, trim in trims {
-    amount(lowest, trim.line) == min(trim.floor_cents, amount(before, trim.line))
-  } by {
-    spares_add_up(before, trims, at, trims.size)
-  }
 
   prove every after: Proposal {
     if is_allowed(after, before, trims) { total_of(after) >= total_of(lowest) }
   } by {
-    prove every id: Code { amount(lowest, id) <= amount(after, id) }
     is_cut_further(lowest, after, before)
     cuts_never_raise_the_total(lowest, after)
   }

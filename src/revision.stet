@@ -62,10 +62,6 @@ fn after_steps(proposal: Proposal, steps: Steps) -> Proposal {
 
   var draft = copy proposal
   for at, step in steps {
-    invariant every id: Code {
-      sets_line(steps[..at], id) or has_same_cost(proposal, draft, id)
-    }
-
     step.make(edit draft) catch refusal { fail RefusedStep { at, refusal } }
   }
 
