@@ -573,6 +573,9 @@ test "a details step takes and refuses just what a PATCH does" {
       ("\{}", 200),
       (`{"title":"Lagoon study"}`, 200),
       (`{"sponsor":"Coast Fund","deadline":"2030-01-01T00:00:00.1234567+02:00"}`, 200),
+      (`{"deadline":"9999-12-31T23:59:59-12:00"}`, 200),
+      (`{"title":"Not a NUL: \\u0000"}`, 200),
+      (`{"title":"A NUL: \u0000"}`, 400),
       (`{"deadline":"2020-01-01T00:00:00Z"}`, 409),
       (`{"deadline":"soon"}`, 400),
       (`{"title":null}`, 400),
@@ -583,8 +586,9 @@ test "a details step takes and refuses just what a PATCH does" {
       expect office.patch(patched, body).status() == status
       expect previewed(office, "{revised}/revision", revision([step("details", body)])).status()
         == status
-      expect json.decode<Entered>(office.get(revised).body)
-        == json.decode<Entered>(office.get(patched).body)
+
+      // All but the id, which comes first.
+      expect office.get(revised).body.cut(',').1 == office.get(patched).body.cut(',').1
     }
   })
 }
