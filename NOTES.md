@@ -31,7 +31,7 @@ None. The owner has settled the earlier ones, and their answers are among the ru
   cents of one currency.
 - An id within a proposal has 1 to 40 lower-case letters, digits, hyphens or underscores. A name,
   a title or a description has 1 to 300 characters, and isn't all white space.
-- A new proposal's body may be 10 MiB, and any other 512 KiB.
+- A new proposal's body may be 10 MiB, and any other 512 KiB, however many steps it has.
 - Only a partner can be promoted, so an institution that's new to the proposal is added first.
 - The lead can leave only in a lead change. A proposal may have no partners.
 - A letter has its signer's and its recipient's names, so renaming either voids it.
@@ -46,7 +46,7 @@ None. The owner has settled the earlier ones, and their answers are among the ru
   as `+010000`.
 - A revision that has several faults gets the first of these: 400 for any malformed part, the first
   step that's refused, `unknown_line` or `over_ceiling` from its fit, and `past_deadline`.
-- A ceiling may be any 64-bit number from 0 up. A `fit` of `null` is the same as none.
+- A ceiling may be up to 2^63 - 1 cents. A `fit` of `null` is the same as none.
 - An office's writes take turns. One that has waited 20 seconds gets 429 `busy`, and isn't made.
   Replacing an office's token waits for the writes that are under way.
 - Each copy of the server counts kept replies by itself, and starts afresh when it's restarted.

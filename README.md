@@ -95,7 +95,8 @@ the `moving_lines`. The former lead becomes a partner, or leaves everything to t
 overhead. The lead also adds its rate to each subcontract, up to its `subcontract_cap_cents` if it
 has one. Overhead is rounded once for each institution, and half a cent goes up.
 
-**Letters.** Any change to a letter's terms voids it for good, whichever route made the change.
+**Letters.** Any change to a letter's terms voids it for good, whichever route made the change. A
+revision counts as one change.
 
 | Signer's role | Recipient | Amount |
 |-|-|-|
@@ -118,7 +119,7 @@ These are proved of a proposal in memory:
 - A lead change or a withdrawal keeps every line's amount, category and description. It moves just
   the staff and lines described above, and is refused only if it names something that doesn't fit.
 - The total counts each direct cost once, plus each institution's overhead under its own rules. It's
-  never less than the direct costs, or than any subcontract.
+  never less than the direct costs, or than any subcontract, and cutting lines never raises it.
 - Exactly one letter is needed from each institution and each person, with the terms in the table
   above.
 - After a change, a letter is valid exactly if it was valid before and the proposal still needs
@@ -126,7 +127,15 @@ These are proved of a proposal in memory:
 - Every needed letter that isn't valid is listed for signing. It's under `sign_again`, with just
   what changed, exactly if its signer has a void one.
 - A report gives the totals before and after, and just the staff and lines that moved. It releases
-  just the letters that were valid and whose signers have left.
+  just the letters that were valid and whose signers have left. It lists just the amounts that
+  differ, once each and sorted by id.
+- A revision costs no letter whose terms end unchanged, and makes none valid. It changes no line's
+  amount, category or description unless a step puts or removes that line, or `trim` names it.
+- A fit ends within its ceiling, and changes nothing if the total was within it already. It changes
+  only the amounts of the lines in `trim`, raises none, and cuts none below its floor or before the
+  earlier ones are down to theirs. Any more on the last line that it cut would pass the ceiling.
+- A fit is refused only if it names a line that isn't there, or if no cuts that it allows would reach
+  the ceiling. Then the total that it gives is the lowest that they could reach.
 
 These are proved of saving and loading. A proof can't see what a SQL statement does, so they stop
 at the rows that are to be saved, and start again at the rows that were read.
@@ -138,6 +147,7 @@ at the rows that are to be saved, and start again at the rows that were read.
   valid exactly if the proposal needs it, and a void one never does.
 - Each write to a proposal first asks for a row lock and then checks its token. A change asks for a
   second lock before it reads the proposal. Which rows those lock is only tested.
+- A revision with a ceiling only succeeds if the total that it hands over is within it.
 - A change or a new proposal only succeeds if the clock was before the deadline that it would save.
 
 The compiler checks that no route writes to a proposal in any other way, apart from deleting it, and
@@ -145,10 +155,12 @@ that only the route for letters can sign one.
 
 These are only tested:
 
-- That each route makes the edit that was asked for, and that Postgres gives back what was saved,
-  with its valid letters still valid. Generated histories go through the routes, and each report
-  and each reloaded proposal is compared with a separate model.
-- The JSON, which `code` a refusal has, the numbers in the limits, and that a preview saves nothing.
+- That each route, and each step of a revision, makes the edit that was asked for or is rightly
+  refused, and that Postgres gives back what was saved, with its valid letters still valid.
+  Generated histories go through the routes, and each report and each reloaded proposal is compared
+  with a separate model.
+- The JSON, a refusal's `code`, `field` and message, the numbers in the limits, and that a preview
+  gives the same reply and saves nothing.
 - That no office can see or change another's proposals, and nor can the admin's token. No reply
   shows whether one is there, though a new proposal's id shows how many have been entered.
 - That a replaced token stops working, even for requests that had already arrived.
@@ -156,9 +168,9 @@ These are only tested:
   stay within its allowance.
 - That simultaneous changes take turns, and that a crash or a lost reply never saves half of one.
 - That generated requests get no 500, and that the largest allowed proposal doesn't overflow or run
-  out of time.
+  out of time. On it, 1,000 steps and a `trim` of every line are answered within five seconds.
 
 At run time, Postgres checks on each write that the lead investigator is at the lead, and that no
 person or line is left without an institution. Each load checks those again.
 
-NOTES.md has the limits, and the questions that the spec leaves open.
+NOTES.md has the limits, and the smaller rules.
