@@ -2,7 +2,12 @@
 
 ## Open questions
 
-None. The owner has settled the earlier ones, and their answers are among the rules below.
+Each has the answer that the program gives today.
+
+- **May someone in `leaving_staff` still hold budget lines?** No: the change gets 409
+  `person_has_lines`, as removing them would. Dropping their lines would break rule 3, and nothing
+  says who should get them. The office reassigns or removes the lines first, which it can do in the
+  same revision. The other choice is to pass them to an institution.
 
 ## Rules that must always hold
 
@@ -21,6 +26,7 @@ None. The owner has settled the earlier ones, and their answers are among the ru
     it cut would pass the ceiling.
 11. A revision changes no direct cost unless a step puts or removes that line, or `trim` names it.
     Trimming never raises a line, or cuts it below its floor.
+12. Nobody who left in a change is listed as moved by it, or is asked to sign.
 
 ## Other rules
 
@@ -39,13 +45,19 @@ None. The owner has settled the earlier ones, and their answers are among the ru
 - Only each signer's latest letter is kept, and it's dropped when they leave the proposal. One who
   is removed and put back within a revision hasn't left, and keeps their letter, valid or void.
 - A void letter doesn't come back when a later change restores its terms.
-- A person can't be removed while they hold a budget line or are the lead investigator.
+- A person can't be removed, or be in `leaving_staff`, while they hold a budget line or are the lead
+  investigator. In a lead change that means the new investigator, so the former one may leave.
+- A lead change or a withdrawal that has several faults gets the first of these: 400 for any
+  malformed part, a refusal that it would get without its `leaving_staff` (even `past_deadline`),
+  and then `unknown_person`, `moving_and_leaving`, `investigator_not_at_lead` or `person_has_lines`
+  for anyone in that list, whatever order it's in.
 - From its deadline on, a proposal takes no change and no letter, until the office enters a later
   deadline. It can still be read or deleted. A past deadline can't be saved, though a revision may
   pass through one. Deadlines are shown in UTC, and one that falls after 9999 there has a year such
   as `+010000`.
 - A revision that has several faults gets the first of these: 400 for any malformed part, the first
-  step that's refused, `unknown_line` or `over_ceiling` from its fit, and `past_deadline`.
+  step that's refused, `unknown_line` or `over_ceiling` from its fit, and `past_deadline`. A step
+  that's refused for its `leaving_staff` counts like any other.
 - A ceiling may be up to 2^63 - 1 cents. A `fit` of `null` is the same as none.
 - An office's writes take turns. One that has waited 20 seconds gets 429 `busy`, and isn't made.
   Replacing an office's token waits for the writes that are under way.
