@@ -205,7 +205,7 @@ fn Model.apply(edit self, asked: Edit) -> Bool {
       @lead = change.new_lead
       @lead_investigator = change.lead_investigator
     }
-    :withdraw(Withdrawal { partner, successor }) => {
+    :withdraw(Withdrawal { partner, successor, .. }) => {
       if not @institutions.has(partner) { return false }
       @hand_over(partner, successor)
       return @institutions.has(successor)

@@ -34,6 +34,7 @@ pub type Refusal =
   | not_a_partner
   | own_successor
   | line_follows_person
+  | moving_and_leaving
   | too_many_institutions
   | too_many_staff
   | too_many_lines

@@ -8,22 +8,26 @@ pub data LeadChange is Json {
   moving_staff: List<Code> = [],
   // Institutions' own lines that pass to the new lead, such as equipment.
   moving_lines: List<Code> = [],
-  // If it leaves, the new lead takes over all of its staff and lines. Otherwise it's a partner.
+  // If it leaves, the new lead takes over its lines and remaining staff. Otherwise it's a partner.
   former_lead_leaves: Bool = false,
+  // People who leave the proposal, wherever they work.
+  leaving_staff: List<Code> = [],
 }
 
-// The successor takes over all of the partner's staff and lines.
-pub data Withdrawal is Json { partner: Code, successor: Code }
+// The successor takes over the partner's lines, and those of its staff who don't leave.
+pub data Withdrawal is Json { partner: Code, successor: Code, leaving_staff: List<Code> = [] }
 
 pub fn Proposal.change_lead(edit self, change: LeadChange) {
   claim has_same_costs(old self, self)
-  claim @details == old @details and @staff.keys() == (old @staff).keys()
+  claim @details == old @details
+  claim if succeeds { @staff.keys() == remaining(old @staff, change.leaving_staff) }
   claim if fails { identical(self, old self) }
   claim succeeds
     == ((old self).has_partner(change.new_lead)
       and (old @staff).has(change.lead_investigator)
       and change.moving_staff.all(id => (old @staff).has(id))
-      and change.moving_lines.all(id => (old @lines).get(id)?.holder is some(:institution(_))))
+      and change.moving_lines.all(id => (old @lines).get(id)?.holder is some(:institution(_)))
+      and may_leave(old self, change.leaving_staff, change.moving_staff, change.lead_investigator))
   claim if succeeds {
     @lead == change.new_lead and @lead_investigator == change.lead_investigator
   }
@@ -45,7 +49,8 @@ pub fn Proposal.change_lead(edit self, change: LeadChange) {
       moves = id == change.lead_investigator
         or change.moving_staff.has(id)
         or leaves(old self, change, person.institution)
-      @staff.get(id) == if moves { Person { ..person, institution: @lead } } else { person }
+      change.leaving_staff.has(id)
+        or @staff.get(id) == if moves { Person { ..person, institution: @lead } } else { person }
     }
   }
 
@@ -68,6 +73,10 @@ pub fn Proposal.change_lead(edit self, change: LeadChange) {
   }
 
   (moving_staff, moving_lines) = (Set.of(change.moving_staff), Set.of(change.moving_lines))
+  leaving_staff = Set.of(change.leaving_staff)
+  @check_leavers(leaving_staff, moving_staff, change.lead_investigator)
+
+  @staff.retain((id, _) => not leaving_staff.has(id))
   former_lead = replace(edit @lead, change.new_lead)
   @lead_investigator = change.lead_investigator
 
@@ -86,12 +95,17 @@ pub fn Proposal.change_lead(edit self, change: LeadChange) {
 
 pub fn Proposal.withdraw(edit self, withdrawal: Withdrawal) {
   claim has_same_costs(old self, self)
-  claim @details == old @details and @staff.keys() == (old @staff).keys()
+  claim @details == old @details
+  claim if succeeds {
+    @staff.keys() == remaining(old @staff, withdrawal.leaving_staff)
+  }
+
   claim if fails { identical(self, old self) }
   claim succeeds
     == ((old self).has_partner(withdrawal.partner)
       and (old @institutions).has(withdrawal.successor)
-      and withdrawal.successor != withdrawal.partner)
+      and withdrawal.successor != withdrawal.partner
+      and may_leave(old self, withdrawal.leaving_staff, [], old @lead_investigator))
   claim @lead == old @lead and @lead_investigator == old @lead_investigator
   claim if succeeds {
     every id: Code {
@@ -107,8 +121,9 @@ pub fn Proposal.withdraw(edit self, withdrawal: Withdrawal) {
   claim if succeeds {
     every id, person in old @staff {
       moves = person.institution == withdrawal.partner
-      @staff.get(id)
-        == if moves { Person { ..person, institution: withdrawal.successor } } else { person }
+      withdrawal.leaving_staff.has(id)
+        or @staff.get(id)
+          == if moves { Person { ..person, institution: withdrawal.successor } } else { person }
     }
   }
 
@@ -120,14 +135,28 @@ pub fn Proposal.withdraw(edit self, withdrawal: Withdrawal) {
     }
   }
 
-  Withdrawal { partner, successor } = withdrawal
+  Withdrawal { partner, successor, .. } = withdrawal
   if not @has_partner(partner) { fail Refusal.not_a_partner }
   if not @institutions.has(successor) { fail Refusal.unknown_institution }
   if successor == partner { fail Refusal.own_successor }
+  leaving_staff = Set.of(withdrawal.leaving_staff)
+  @check_leavers(leaving_staff, Set(), @lead_investigator)
 
+  @staff.retain((id, _) => not leaving_staff.has(id))
   move_staff(edit @staff, successor, (_, person) => person.institution == partner)
   move_lines(edit @lines, successor, (_, line) => line.holder == :institution(partner))
   @institutions.retain((id, _) => id != partner)
+}
+
+// `investigator` is whoever leads the research after the change.
+fn Proposal.check_leavers(self, leaving: Set<Code>, moving: Set<Code>, investigator: Code) {
+  if leaving.is_empty() { return }  // This saves a search of every line.
+  if leaving.any(id => not @staff.has(id)) { fail Refusal.unknown_person }
+  if leaving.has_any(moving) { fail Refusal.moving_and_leaving }
+  if leaving.has(investigator) { fail Refusal.investigator_not_at_lead }
+  if @lines.any((_, line) => line.holder is :person(id) and leaving.has(id)) {
+    fail Refusal.person_has_lines
+  }
 }
 
 fn Proposal.has_partner(self, id: Code) -> Bool {
@@ -169,4 +198,17 @@ pub spec fn has_same_costs(before: Proposal, after: Proposal) -> Bool {
 
 spec fn leaves(before: Proposal, change: LeadChange, institution: Code) -> Bool {
   change.former_lead_leaves and institution == before.lead
+}
+
+spec fn may_leave(before: Proposal, leaving: [Code], moving: [Code], investigator: Code) -> Bool {
+  every id in leaving {
+    before.staff.has(id)
+      and not moving.has(id)
+      and id != investigator
+      and every _, line in before.lines { line.holder != :person(id) }
+  }
+}
+
+spec fn remaining(staff: Map<Code, Person>, leaving: [Code]) -> List<Code> {
+  staff.keys().filter(id => not leaving.has(id))
 }

@@ -34,6 +34,7 @@ fn sentence(refusal: Refusal) -> error.Sentence {
     :not_a_partner => "That institution is the lead, or isn't in the proposal."
     :own_successor => "A partner's work has to pass to another institution."
     :line_follows_person => "A person's budget line only moves with that person."
+    :moving_and_leaving => "A person can't both move to the new lead and leave the proposal."
     :too_many_institutions => "A proposal can have {max_institutions} institutions at most."
     :too_many_staff => "A proposal can have {max_staff} staff at most."
     :too_many_lines => "A proposal can have {max_lines} budget lines at most."
