@@ -7,7 +7,8 @@ import ./dossier { Dossier }
 import ./fitting { Misfit }
 import ./letters { Terms }
 import ./proposal {
-  Appointment, Details, Institution, LeadChange, Line, Person, Proposal, Refusal, Withdrawal,
+  Appointment, Details, Institution, LeadChange, Line, Person, Proposal, Refusal, RefusedLeavers,
+  Withdrawal,
 }
 import ./refusals { explained, explained_misfit, explained_step }
 import ./revision { RefusedStep, Revision }
@@ -42,7 +43,7 @@ fn apply(
   edit tx: Tx,
   office: Office,
   id: ProposalId,
-  change: fn(edit Proposal) fails Refusal,
+  change: fn(edit Proposal) fails Refusal | RefusedLeavers,
 ) -> Report {
   Report.of(id, storage.update(edit tx, office, id, dossier => revised(dossier, change)))
 }
@@ -51,14 +52,24 @@ fn preview(
   edit tx: Tx,
   office: Office,
   id: ProposalId,
-  change: fn(edit Proposal) fails Refusal,
+  change: fn(edit Proposal) fails Refusal | RefusedLeavers,
 ) -> Report {
   Report.of(id, storage.preview(edit tx, office, id, dossier => revised(dossier, change)))
 }
 
-fn revised(dossier: Dossier, change: fn(edit Proposal) fails Refusal) -> Dossier {
+fn revised(dossier: Dossier, change: fn(edit Proposal) fails Refusal | RefusedLeavers) -> Dossier {
   var changed = copy dossier.proposal
-  change(edit changed) catch refusal { fail explained(refusal) }
+  change(edit changed) catch e {
+    match e {
+      Refusal(refusal) => fail explained(refusal)
+      RefusedLeavers(leavers) => {
+        // A refusal that the change would get without its leavers comes first.
+        storage.check_deadline(dossier)
+        fail explained(leavers.refusal)
+      }
+    }
+  }
+
   dossier.revised(changed)
 }
 

@@ -853,6 +853,32 @@ test "a change that's refused for its leavers says why, alone or as a step, and 
   })
 }
 
+test "a late change is refused for its deadline before its leavers, unless it's a step" {
+  with_eve_and_flo((office, path) => {
+    _ = office.patch(path, json.object().put("deadline", "{Clock.now() + 1h}").finish())
+    wait(1h)
+    movers = with_field(ada_moves_west, "moving_staff", `["flo"]`)
+    for (key, body, ids, alone, as_step) in [
+      ("withdrawal", south_drops_out, `["eve"]`, "past_deadline", "past_deadline"),
+      ("withdrawal", south_drops_out, `["zed"]`, "past_deadline", "unknown_person"),
+      ("withdrawal", south_drops_out, `["di"]`, "past_deadline", "person_has_lines"),
+      ("lead_change", ada_moves_west, `["ada"]`, "past_deadline", "investigator_not_at_lead"),
+      ("lead_change", movers[..], `["flo"]`, "past_deadline", "moving_and_leaving"),
+      (
+        "lead_change",
+        movers.replace("flo", "zed")[..],
+        `["zed"]`,
+        "unknown_person",
+        "unknown_person",
+      ),
+    ] {
+      sent = leaving(body, ids)
+      expect refusal(previewed(office, "{path}/{key.replace("_", "-")}", sent)) == "409 {alone}"
+      expect refusal(refused_revision(office, path, revision([step(key, sent)]))) == "409 {as_step}"
+    }
+  })
+}
+
 test "leavers that aren't a list of ids get 400" {
   with_eve_and_flo((office, path) => {
     for (key, body) in [("lead_change", ada_moves_west), ("withdrawal", south_drops_out)] {

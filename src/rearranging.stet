@@ -17,6 +17,9 @@ pub data LeadChange is Json {
 // The successor takes over the partner's lines, and those of its staff who don't leave.
 pub data Withdrawal is Json { partner: Code, successor: Code, leaving_staff: List<Code> = [] }
 
+// Nothing in the proposal would have refused the change, but for its `leaving_staff`.
+pub data RefusedLeavers { refusal: Refusal }
+
 pub fn Proposal.change_lead(edit self, change: LeadChange) {
   claim has_same_costs(old self, self)
   claim @details == old @details
@@ -151,11 +154,11 @@ pub fn Proposal.withdraw(edit self, withdrawal: Withdrawal) {
 // `investigator` is whoever leads the research after the change.
 fn Proposal.check_leavers(self, leaving: Set<Code>, moving: Set<Code>, investigator: Code) {
   if leaving.is_empty() { return }  // This saves a search of every line.
-  if leaving.any(id => not @staff.has(id)) { fail Refusal.unknown_person }
-  if leaving.has_any(moving) { fail Refusal.moving_and_leaving }
-  if leaving.has(investigator) { fail Refusal.investigator_not_at_lead }
+  if leaving.any(id => not @staff.has(id)) { fail RefusedLeavers { refusal: :unknown_person } }
+  if leaving.has_any(moving) { fail RefusedLeavers { refusal: :moving_and_leaving } }
+  if leaving.has(investigator) { fail RefusedLeavers { refusal: :investigator_not_at_lead } }
   if @lines.any((_, line) => line.holder is :person(id) and leaving.has(id)) {
-    fail Refusal.person_has_lines
+    fail RefusedLeavers { refusal: :person_has_lines }
   }
 }
 

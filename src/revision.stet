@@ -3,7 +3,8 @@ import format { Flat }
 import json { Json }
 import ./fitting { Fit, names }
 import ./proposal {
-  Appointment, Details, Institution, LeadChange, Line, Person, Proposal, Refusal, Withdrawal,
+  Appointment, Details, Institution, LeadChange, Line, Person, Proposal, Refusal, RefusedLeavers,
+  Withdrawal,
 }
 import ./values { Code, Name }
 
@@ -62,7 +63,12 @@ fn after_steps(proposal: Proposal, steps: Steps) -> Proposal {
 
   var draft = copy proposal
   for at, step in steps {
-    step.make(edit draft) catch refusal { fail RefusedStep { at, refusal } }
+    step.make(edit draft) catch e {
+      fail match e {
+        Refusal(refusal) => RefusedStep { at, refusal }
+        RefusedLeavers(leavers) => RefusedStep { at, refusal: leavers.refusal }
+      }
+    }
   }
 
   draft

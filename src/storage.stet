@@ -131,7 +131,7 @@ pub fn remove(edit tx: Tx, office: Office, id: ProposalId) {
 }
 
 // This is given the dossier as it would be saved, so that a late proposal can get an extension.
-fn check_deadline(dossier: Dossier) {
+pub fn check_deadline(dossier: Dossier) {
   claim last Clock.now returned now and succeeds == (now < dossier.proposal.details.deadline)
 
   if Clock.now() >= dossier.proposal.details.deadline {
