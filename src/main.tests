@@ -1022,6 +1022,21 @@ test "a partner can't be promoted and withdrawn at once" {
   })
 }
 
+test "someone can't leave and be given a line at once" {
+  with_eve_and_flo((office, path) => {
+    replies = tasks.map_index(2, at => match at {
+      0 => office.post("{path}/withdrawal", leaving(south_drops_out, `["eve"]`))
+      else => office.put("{path}/lines/nets", supplies(1, `{"person":"eve"}`))
+    })
+
+    expect replies.map(reply => reply.status()).sorted() == [200, 409]
+    has_left = replies[0].status() == 200
+    expect stored_staff(office, path).contains("eve") == not has_left
+    expect office.get(path).int_at("budget.direct_cents")
+      == if has_left { 235_000_00 } else { 235_000_01 }
+  })
+}
+
 test "edits and a letter that race a lead change take turns with it" {
   with_server(() => {
     office = add_office("north")

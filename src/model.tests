@@ -28,8 +28,8 @@ table Item | id: Code {
 }
 
 pub type Step =
-  | change_lead(Campus, Researcher, List<Researcher>, Item?, Bool)
-  | withdraw(Campus, Campus)
+  | change_lead(Campus, Researcher, List<Researcher>, Item?, Bool, Leavers)
+  | withdraw(Campus, Campus, Leavers)
   | enter_rules(Campus, Rules, Bool)
   | hire(Researcher, Campus)
   | dismiss(Researcher)
@@ -41,6 +41,9 @@ pub type Step =
   | revise(Draft)
   | sign_some(u16)  // It has a bit for each letter that's needed.
   | sign_all
+
+// Most people hold a line and can't leave, so those who'd be refused are usually left out.
+pub type Leavers = nobody | those_free(List<Researcher>) | all_free | just(List<Researcher>)
 
 // Most long revisions would be refused, so the steps that would be are usually left out.
 pub data Draft { steps: List<Step>, keeps_refused: Bool, squeeze: Squeeze? }
@@ -66,17 +69,21 @@ pub type Edit =
 
 pub fn Step.asked(self, current: Model) -> Edit? {
   match self {
-    :change_lead(campus, investigator, movers, item, former_lead_leaves) => :change_lead(
+    :change_lead(campus, investigator, movers, item, former_lead_leaves, leavers) => :change_lead(
       LeadChange {
         new_lead: code(campus.name),
         lead_investigator: code(investigator.name),
         moving_staff: movers.map(mover => code(mover.name)),
         moving_lines: if item is some(moving) { [moving.id] } else { [] },
         former_lead_leaves,
+        leaving_staff: leavers.asked(current),
       }
     )
-    :withdraw(from, to) =>
-      :withdraw(Withdrawal { partner: code(from.name), successor: code(to.name) })
+    :withdraw(from, to, leavers) => :withdraw(Withdrawal {
+      partner: code(from.name),
+      successor: code(to.name),
+      leaving_staff: leavers.asked(current),
+    })
     :enter_rules(campus, overhead, is_renamed) => :put_institution(code(campus.name), Institution {
       name: if is_renamed { "Bay College" } else { name_of(campus) },
       overhead,
@@ -93,6 +100,16 @@ pub fn Step.asked(self, current: Model) -> Edit? {
     :change_sponsor(is_new) => :set_sponsor(if is_new { "Coast Fund" } else { "Ocean Fund" })
     :revise(draft) => draft.asked(current)
     :sign_some(_) | :sign_all => none
+  }
+}
+
+fn Leavers.asked(self, current: Model) -> List<Code> {
+  free = current.staff.keys().filter(id => current.after(:remove_person(id)) is not none)
+  match self {
+    :nobody => []
+    :those_free(people) => people.map(person => code(person.name)).filter(id => free.has(id))
+    :all_free => free
+    :just(people) => people.map(person => code(person.name))
   }
 }
 
@@ -204,11 +221,13 @@ fn Model.apply(edit self, asked: Edit) -> Bool {
       if change.former_lead_leaves { @hand_over(@lead, change.new_lead) }
       @lead = change.new_lead
       @lead_investigator = change.lead_investigator
+      if change.leaving_staff.any(id => change.moving_staff.has(id)) { return false }
+      return @let_go(change.leaving_staff)
     }
-    :withdraw(Withdrawal { partner, successor, .. }) => {
+    :withdraw(Withdrawal { partner, successor, leaving_staff }) => {
       if not @institutions.has(partner) { return false }
       @hand_over(partner, successor)
-      return @institutions.has(successor)
+      return @institutions.has(successor) and @let_go(leaving_staff)
     }
     :put_institution(id, institution) => @institutions[id] = institution
     :put_person(id, person) => @staff[id] = person
@@ -259,6 +278,10 @@ fn Model.hand_over(edit self, from: Code, to: Code) {
   for _, edit cost in @lines {
     if cost.holder == :institution(from) { cost.holder = :institution(to) }
   }
+}
+
+fn Model.let_go(edit self, ids: [Code]) -> Bool {
+  Set.of(ids).keys().all(id => @staff.swap_remove(id) is not none)
 }
 
 fn Model.fits_together(self) -> Bool {
@@ -427,7 +450,7 @@ test "through any history, the budget and the letters match the model" (
   last: Draft,
 ) {
   var current = Dossier(reef_study()), model = Model.of(reef_study())
-  for step in [Step.sign_all] + steps + [Step.revise(last)] {
+  for step in [Step.hire(:south, :south), :sign_all] + steps + [Step.revise(last)] {
     if step.asked(model) is some(asked) {
       var study = copy current.proposal, was_refused = false
       make_edit(edit study, asked) catch _ { was_refused = true }
