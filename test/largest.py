@@ -12,6 +12,7 @@ ADMIN_TOKEN = "an-admin-token-for-this-script"
 INSTITUTIONS, STAFF, LINES, MOST_CENTS = 100, 500, 5000, 100_000_000_000
 DIRECT_CENTS = LINES * MOST_CENTS
 STEPS, REVISION_SECONDS = 1000, 5
+BODY_BYTES = 512 << 10
 
 
 def encode(body):
@@ -94,9 +95,11 @@ def costly_steps():
         *[promote(first, former_lead_leaves=True), rejoin(second)],
     ]
     yield [{"withdrawal": {"partner": second, "successor": code(2)}}, rejoin(second)]
+    rehire = {"put_person": {"id": last, "name": "A", "institution": first}}
+    yield [{"remove_person": {"id": last}}, rehire]
     yield [
-        {"remove_person": {"id": last}},
-        {"put_person": {"id": last, "name": "A", "institution": first}},
+        *[promote(second, leaving_staff=[last]), rehire],
+        *[promote(first, leaving_staff=[last]), rehire],
     ]
 
 
@@ -115,6 +118,22 @@ def revise(token, proposal, steps):
 
     assert reports[0] == reports[1] and len(reports[0]["changed_amounts"]) == LINES
     assert ceiling - 16 < reports[0]["budget"]["total_cents"] <= ceiling
+
+
+def let_everyone_leave(token, proposal, route, body):
+    """All but the lead investigator leave, and one is named until the body is full."""
+    staff = {**proposal["staff"], "a": person(1)}
+    del staff[code(1)]
+    lines = {id: {**cost, "holder": {"person": code(0)}} for id, cost in proposal["lines"].items()}
+    created = call(token, "POST", "/proposals", {**proposal, "staff": staff, "lines": lines}, 201)
+    path = f"/proposals/{created['id']}"
+
+    body = {**body, "leaving_staff": [id for id in staff if id != code(0)]}
+    body["leaving_staff"] += ["a"] * ((BODY_BYTES - len(encode(body))) // len('"a",'))
+    preview = call(token, "POST", f"{path}{route}/preview", body)
+    assert call(token, "POST", path + route, body) == preview
+    check_budget(preview)
+    assert list(call(token, "GET", path)["staff"]) == [code(0)]
 
 
 def run():
@@ -164,6 +183,9 @@ def run():
     send("DELETE", f"/lines/{code(2)}")
     assert send("DELETE", f"/staff/{code(2)}", status=409)["code"] == "person_has_lines"
     send("DELETE", "", status=204)
+
+    let_everyone_leave(token, proposal, "/withdrawal", withdrawal)
+    let_everyone_leave(token, proposal, "/lead-change", {**lead_change, "moving_staff": [code(0)]})
 
     # The last person holds no line, so that they can be removed.
     lines = {code(n): {**line(n), "holder": {"person": code(n % (STAFF - 1))}} for n in range(LINES)}
