@@ -75,11 +75,12 @@ pub fn Proposal.change_lead(edit self, change: LeadChange) {
     if line.holder is :person(_) { fail Refusal.line_follows_person }
   }
 
-  (moving_staff, moving_lines) = (Set.of(change.moving_staff), Set.of(change.moving_lines))
-  leaving_staff = Set.of(change.leaving_staff)
-  @check_leavers(leaving_staff, moving_staff, change.lead_investigator)
+  @check_leavers(change.leaving_staff, change.moving_staff, change.lead_investigator)
+  remove_staff(edit @staff, change.leaving_staff)
+  prove every _, person in @staff { @institutions.has(person.institution) }
+  prove every _, line in @lines { line.holder.is_among(@institutions, @staff) }
 
-  @staff.retain((id, _) => not leaving_staff.has(id))
+  (moving_staff, moving_lines) = (Set.of(change.moving_staff), Set.of(change.moving_lines))
   former_lead = replace(edit @lead, change.new_lead)
   @lead_investigator = change.lead_investigator
 
@@ -92,6 +93,16 @@ pub fn Proposal.change_lead(edit self, change: LeadChange) {
   move_lines(edit @lines, change.new_lead, (id, line) => {
     moving_lines.has(id) or (change.former_lead_leaves and line.holder == :institution(former_lead))
   })
+
+  prove every _, person in @staff {
+    @institutions.has(person.institution)
+      and not (change.former_lead_leaves and person.institution == former_lead)
+  }
+
+  prove every _, line in @lines { line.holder.is_among(@institutions, @staff) }
+  prove every _, line in @lines {
+    not change.former_lead_leaves or line.holder != :institution(former_lead)
+  }
 
   if change.former_lead_leaves { @institutions.retain((id, _) => id != former_lead) }
 }
@@ -138,26 +149,32 @@ pub fn Proposal.withdraw(edit self, withdrawal: Withdrawal) {
     }
   }
 
-  Withdrawal { partner, successor, .. } = withdrawal
+  Withdrawal { partner, successor, leaving_staff } = withdrawal
   if not @has_partner(partner) { fail Refusal.not_a_partner }
   if not @institutions.has(successor) { fail Refusal.unknown_institution }
   if successor == partner { fail Refusal.own_successor }
-  leaving_staff = Set.of(withdrawal.leaving_staff)
-  @check_leavers(leaving_staff, Set(), @lead_investigator)
 
-  @staff.retain((id, _) => not leaving_staff.has(id))
+  @check_leavers(leaving_staff, [], @lead_investigator)
+  remove_staff(edit @staff, leaving_staff)
+  prove every _, person in @staff { @institutions.has(person.institution) }
+  prove every _, line in @lines { line.holder.is_among(@institutions, @staff) }
+
   move_staff(edit @staff, successor, (_, person) => person.institution == partner)
   move_lines(edit @lines, successor, (_, line) => line.holder == :institution(partner))
   @institutions.retain((id, _) => id != partner)
 }
 
 // `investigator` is whoever leads the research after the change.
-fn Proposal.check_leavers(self, leaving: Set<Code>, moving: Set<Code>, investigator: Code) {
+fn Proposal.check_leavers(self, leaving: [Code], moving: [Code], investigator: Code) {
+  claim succeeds == may_leave(self, leaving, moving, investigator)
+
   if leaving.is_empty() { return }  // This saves a search of every line.
   if leaving.any(id => not @staff.has(id)) { fail RefusedLeavers { refusal: :unknown_person } }
-  if leaving.has_any(moving) { fail RefusedLeavers { refusal: :moving_and_leaving } }
-  if leaving.has(investigator) { fail RefusedLeavers { refusal: :investigator_not_at_lead } }
-  if @lines.any((_, line) => line.holder is :person(id) and leaving.has(id)) {
+
+  leavers = Set.of(leaving)
+  if moving.any(id => leavers.has(id)) { fail RefusedLeavers { refusal: :moving_and_leaving } }
+  if leavers.has(investigator) { fail RefusedLeavers { refusal: :investigator_not_at_lead } }
+  if @lines.any((_, line) => line.holder is :person(id) and leavers.has(id)) {
     fail RefusedLeavers { refusal: :person_has_lines }
   }
 }
@@ -166,6 +183,20 @@ fn Proposal.has_partner(self, id: Code) -> Bool {
   claim result == @partners().has(id)
 
   @institutions.has(id) and id != @lead
+}
+
+fn remove_staff(edit staff: Map<Code, Person>, leaving: [Code]) {
+  claim staff.keys() == remaining(old staff, leaving)
+  claim every id, person in staff { (old staff).get(id) == person }
+  claim staff.size <= (old staff).size
+  claim every id: Code {
+    staff.get(id) == if leaving.has(id) { none } else { (old staff).get(id) }
+  }
+
+  leavers = Set.of(leaving)
+  staff.retain((id, _) => not leavers.has(id))
+  prove staff.keys() == (old staff).keys().filter(id => not leavers.has(id))
+  prove every id in (old staff).keys() { leavers.has(id) == leaving.has(id) }
 }
 
 fn move_staff(edit staff: Map<Code, Person>, to: Code, moves: fn(Code, Person) -> Bool) {
@@ -183,6 +214,10 @@ fn move_lines(edit lines: Map<Code, Line>, to: Code, moves: fn(Code, Line) -> Bo
   claim every id, line in old lines {
     lines.get(id) == if moves(id, line) { Line { ..line, holder: :institution(to) } } else { line }
   }
+
+  claim lines.keys() == (old lines).keys()
+  claim lines.values().sum(line => line.amount_cents)
+    == (old lines).values().sum(line => line.amount_cents)
 
   for id, edit line in lines {
     if moves(id, line) { line.holder = :institution(to) }

@@ -77,6 +77,8 @@ fn Checklist.of(dossier: Dossier) -> Checklist {
       and each.changed == each.letter.differences(each.replaces)
   }
 
+  claim every terms in result.unsigned { dossier.required.has(terms) }
+  claim every each in result.sign_again { dossier.required.has(each.letter) }
   claim result.valid.size + result.unsigned.size + result.sign_again.size == dossier.required.size
 
   var checklist = Checklist {}
@@ -143,7 +145,13 @@ pub fn Report.of(id: ProposalId, outcome: Outcome) -> Report {
         and not takes_part(outcome.after.proposal, signer_of(terms)))
   }
 
+  // Nobody who is off the staff is listed as moved, or is asked to sign.
+  claim every person: Code {
+    outcome.after.proposal.staff.has(person) or result.leaves_out(person)
+  }
+
   Outcome { before, after } = outcome
+  prove every terms in after.required { takes_part(after.proposal, signer_of(terms)) }
   Report {
     id,
     previous_total_cents: before.budget.total_cents,
@@ -201,6 +209,14 @@ fn amount_changes(before: Proposal, after: Proposal) -> List<AmountChange> {
 }
 
 // ## What the claims mean
+
+// The person isn't listed as moved, and no letter is asked of them or counted on.
+spec fn Report.leaves_out(self, person: Code) -> Bool {
+  (every move in @moved_staff { move.id != person })
+    and (every each in @letters.sign_again { signer_of(each.letter) != :person(person) })
+    and not has_letter(@letters.unsigned, :person(person))
+    and not has_letter(@letters.valid, :person(person))
+}
 
 spec fn lists_amount_changes(before: Proposal, after: Proposal, changes: [AmountChange]) -> Bool {
   (every change: AmountChange {
