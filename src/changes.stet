@@ -62,11 +62,8 @@ fn revised(dossier: Dossier, change: fn(edit Proposal) fails Refusal | RefusedLe
   change(edit changed) catch e {
     match e {
       Refusal(refusal) => fail explained(refusal)
-      RefusedLeavers(leavers) => {
-        // A refusal that the change would get without its leavers comes first.
-        storage.check_deadline(dossier)
-        fail explained(leavers.refusal)
-      }
+      // Any refusal that the change would get without its leavers comes first.
+      RefusedLeavers(leavers) => fail storage.UnlessLate { refusal: explained(leavers.refusal) }
     }
   }
 

@@ -63,12 +63,15 @@ pub fn add(edit tx: Tx, office: Office, dossier: Dossier) -> ProposalId {
 
 pub data Outcome { before: Dossier, after: Dossier }
 
+// A change fails with this if `past_deadline` should come before its own refusal.
+pub data UnlessLate { refusal: error.Error }
+
 // Changes to one proposal take turns, because its row is locked before the others are read.
 pub fn update(
   edit tx: Tx,
   office: Office,
   id: ProposalId,
-  change: fn(Dossier) -> Dossier fails error.Error,
+  change: fn(Dossier) -> Dossier fails error.Error | UnlessLate,
 ) -> Outcome {
   claim before load(_, _, _) {
     access.lock_office(_, office) returned _ and lock_proposal(_, _, id) returned _
@@ -91,7 +94,7 @@ pub fn update(
   access.lock_office(edit tx, office)
   summary = lock_proposal(edit tx, office, id)
   before = load(edit tx, office, summary)
-  after = change(before)
+  after = changed(before, change)
   check_deadline(after)
 
   save_summary(edit tx, office, summary, Summary.of(id, after.proposal))
@@ -115,10 +118,10 @@ pub fn preview(
   edit tx: Tx,
   office: Office,
   id: ProposalId,
-  change: fn(Dossier) -> Dossier fails error.Error,
+  change: fn(Dossier) -> Dossier fails error.Error | UnlessLate,
 ) -> Outcome {
   before = find(edit tx, office, id)
-  after = change(before)
+  after = changed(before, change)
   check_deadline(after)
   Outcome { before, after }
 }
@@ -130,8 +133,18 @@ pub fn remove(edit tx: Tx, office: Office, id: ProposalId) {
   tx.must_change("delete from {access.proposals(office)} where id = {id}")
 }
 
+fn changed(
+  before: Dossier,
+  change: fn(Dossier) -> Dossier fails error.Error | UnlessLate,
+) -> Dossier {
+  change(before) catch UnlessLate(e) {
+    check_deadline(before)
+    fail e.refusal
+  }
+}
+
 // This is given the dossier as it would be saved, so that a late proposal can get an extension.
-pub fn check_deadline(dossier: Dossier) {
+fn check_deadline(dossier: Dossier) {
   claim last Clock.now returned now and succeeds == (now < dossier.proposal.details.deadline)
 
   if Clock.now() >= dossier.proposal.details.deadline {
