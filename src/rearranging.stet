@@ -201,6 +201,7 @@ fn remove_staff(edit staff: Map<Code, Person>, leaving: [Code]) {
 
 fn move_staff(edit staff: Map<Code, Person>, to: Code, moves: fn(Code, Person) -> Bool) {
   claim staff.keys() == (old staff).keys()
+  claim every id: Code { staff.has(id) == (old staff).has(id) }
   claim every id, person in old staff {
     staff.get(id) == if moves(id, person) { Person { ..person, institution: to } } else { person }
   }
@@ -213,6 +214,10 @@ fn move_staff(edit staff: Map<Code, Person>, to: Code, moves: fn(Code, Person) -
 fn move_lines(edit lines: Map<Code, Line>, to: Code, moves: fn(Code, Line) -> Bool) {
   claim every id, line in old lines {
     lines.get(id) == if moves(id, line) { Line { ..line, holder: :institution(to) } } else { line }
+  }
+
+  claim every id, line in lines {
+    line.holder == :institution(to) or ((old lines).get(id) == line and not moves(id, line))
   }
 
   claim lines.keys() == (old lines).keys()
