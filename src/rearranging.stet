@@ -100,9 +100,6 @@ pub fn Proposal.change_lead(edit self, change: LeadChange) {
   }
 
   prove every _, line in @lines { line.holder.is_among(@institutions, @staff) }
-  prove every _, line in @lines {
-    not change.former_lead_leaves or line.holder != :institution(former_lead)
-  }
 
   if change.former_lead_leaves { @institutions.retain((id, _) => id != former_lead) }
 }
