@@ -39,8 +39,8 @@ again, because its letter's recipient changed.
 | `GET /proposals` | | `items`, and a `next` to send as `?after=` |
 | `GET /proposals/:id` | | The proposal, with its `budget` and `letters` |
 | `DELETE /proposals/:id` | | 204 |
-| `POST /proposals/:id/lead-change` | `new_lead`, `lead_investigator`, and optionally `moving_staff`, `moving_lines`, `former_lead_leaves` | A report |
-| `POST /proposals/:id/withdrawal` | `partner`, and the `successor` that takes its staff and lines | A report |
+| `POST /proposals/:id/lead-change` | `new_lead`, `lead_investigator`, and optionally `moving_staff`, `moving_lines`, `former_lead_leaves`, `leaving_staff` | A report |
+| `POST /proposals/:id/withdrawal` | `partner`, the `successor` that takes its staff and lines, and optionally `leaving_staff` | A report |
 | `POST /proposals/:id/revision` | `steps`, and optionally `fit` | A report |
 | Any of those three, plus `/preview` | The same | The report, with nothing saved |
 | `POST /proposals/:id/letters` | A signed letter's terms, as `letters` lists them | 204 |
@@ -89,6 +89,13 @@ day, or `KEPT_REPLIES_MIB` if you set that. Past it, a write gets 429 unless it 
 line's `holder` is a person, whom it follows, or an institution, where it stays unless it's among
 the `moving_lines`. The former lead becomes a partner, or leaves everything to the new lead.
 
+**Leaving.** In a lead change or a withdrawal, `leaving_staff` lists the ids of people who leave the
+proposal, wherever they work. An id that's given twice counts once. They aren't moved or asked to
+sign, and a valid letter of theirs is released. The reply is 409 for an id that isn't on the staff
+(`unknown_person`), or for someone who's also in `moving_staff` (`moving_and_leaving`), would be the
+lead investigator (`investigator_not_at_lead`) or holds a line (`person_has_lines`). So reassign or
+remove a leaver's lines first, which a revision can do in the same change.
+
 **Overhead.** Each institution adds its `rate_percent` to its direct costs, apart from those in its
 `excluded_categories`. The categories are `salary`, `benefits`, `equipment`, `travel`, `supplies`,
 `tuition`, `participant_support` and `other`. A partner's subcontract is its direct costs plus its
@@ -117,7 +124,8 @@ These are proved of a proposal in memory:
   the rule above, or removes something that isn't there, and a refusal changes nothing.
 - Each partner has one subcontract, from the lead, and no institution has one with itself.
 - A lead change or a withdrawal keeps every line's amount, category and description. It moves just
-  the staff and lines described above, and is refused only if it names something that doesn't fit.
+  the staff and lines described above, and removes just the people in `leaving_staff`. It's refused
+  only if it names something that doesn't fit, or someone who can't leave.
 - The total counts each direct cost once, plus each institution's overhead under its own rules. It's
   never less than the direct costs, or than any subcontract, and cutting lines never raises it.
 - Exactly one letter is needed from each institution and each person, with the terms in the table
@@ -128,7 +136,8 @@ These are proved of a proposal in memory:
   what changed, exactly if its signer has a void one.
 - A report gives the totals before and after, and just the staff and lines that moved. It releases
   just the letters that were valid and whose signers have left. It lists just the amounts that
-  differ, once each and sorted by id.
+  differ, once each and sorted by id. Nobody who ends up off the staff is listed as moved, or is
+  asked to sign.
 - A revision costs no letter whose terms end unchanged, and makes none valid. It changes no line's
   amount, category or description unless a step puts or removes that line, or `trim` names it.
 - A fit ends within its ceiling, and changes nothing if the total was within it already. It changes
@@ -159,8 +168,8 @@ These are only tested:
   refused, and that Postgres gives back what was saved, with its valid letters still valid.
   Generated histories go through the routes, and each report and each reloaded proposal is compared
   with a separate model.
-- The JSON, a refusal's `code`, `field` and message, the numbers in the limits, and that a preview
-  gives the same reply and saves nothing.
+- The JSON, a refusal's `code`, `field` and message, which of several refusals comes first, the
+  numbers in the limits, and that a preview gives the same reply and saves nothing.
 - That no office can see or change another's proposals, and nor can the admin's token. No reply
   shows whether one is there, though a new proposal's id shows how many have been entered.
 - That a replaced token stops working, even for requests that had already arrived.
