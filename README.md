@@ -114,31 +114,34 @@ revision counts as one change.
 ## What's proved, and what's tested
 
 The proofs cover every call that returns. They say nothing of one that panics or runs out of time.
+They're about the parts that a route is built from. That a route joins those parts rightly, and
+replies with what it saved or loaded, is only tested.
 
 These are proved of a proposal in memory:
 
 - A proposal has exactly one lead, and its lead investigator works there. Every person and line
   belongs to one of its institutions, and it stays within its limits on size.
 - A new proposal holds just what was entered. An edit to an institution, a person, a line or the
-  lead investigator does what was asked and nothing else. Either is refused only if it would break
-  the rule above, or removes something that isn't there, and a refusal changes nothing.
+  lead investigator does what was asked and nothing else. A new proposal or an edit is refused only
+  if it would break the rule above, or remove something that isn't there. A refusal changes nothing.
 - Each partner has one subcontract, from the lead, and no institution has one with itself.
 - A lead change or a withdrawal keeps every line's amount, category and description. It moves just
   the staff and lines described above, and removes just the people in `leaving_staff`. It's refused
-  only if it names something that doesn't fit, or someone who can't leave.
+  only if it names an institution, a person or a line that's missing or can't play that part, such
+  as a new lead that isn't a partner, or someone who can't leave.
 - The total counts each direct cost once, plus each institution's overhead under its own rules. It's
   never less than the direct costs, or than any subcontract, and cutting lines never raises it.
 - Exactly one letter is needed from each institution and each person, with the terms in the table
   above.
 - After a change, a letter is valid exactly if it was valid before and the proposal still needs
   one with the same terms. Otherwise it's kept as void, until its signer signs again or leaves.
-- Every needed letter that isn't valid is listed for signing. It's under `sign_again`, with just
-  what changed, exactly if its signer has a void one.
+- A report lists every needed letter that isn't valid. It's under `sign_again`, with just what
+  changed, if its signer has a void one, and otherwise under `unsigned`.
 - A report gives the totals before and after, and just the staff and lines that moved. It releases
   just the letters that were valid and whose signers have left. It lists just the amounts that
   differ, once each and sorted by id. Nobody who ends up off the staff is listed as moved, or is
   asked to sign.
-- A revision costs no letter whose terms end unchanged, and makes none valid. It changes no line's
+- A revision voids no letter whose terms end unchanged, and makes none valid. It changes no line's
   amount, category or description unless a step puts or removes that line, or `trim` names it.
 - A fit ends within its ceiling, and changes nothing if the total was within it already. It changes
   only the amounts of the lines in `trim`, raises none, and cuts none below its floor or before the
@@ -146,28 +149,33 @@ These are proved of a proposal in memory:
 - A fit is refused only if it names a line that isn't there, or if no cuts that it allows would reach
   the ceiling. Then the total that it gives is the lowest that they could reach.
 
-These are proved of saving and loading. A proof can't see what a SQL statement does, so they stop
-at the rows that are to be saved, and start again at the rows that were read.
+These are proved of saving and loading. A proof can't see what a SQL statement does, so they cover
+turning a proposal into rows, and rows back into a proposal.
 
-- The rows that a change hands over to be saved hold the whole proposal that it reports, and each
-  letter, valid or void. So do a new proposal's, apart from its own row, which is only tested. No
-  two letters share a row. Picking out the rows that differ from the stored ones is only tested.
-- Those rows, in any order, load as the same proposal. A letter that was saved as valid loads as
-  valid exactly if the proposal needs it, and a void one never does.
-- Each write to a proposal first asks for a row lock and then checks its token. A change asks for a
-  second lock before it reads the proposal. Which rows those lock is only tested.
-- A revision with a ceiling only succeeds if the total that it hands over is within it.
+- The rows that are made for a change hold the whole changed proposal, and each letter, valid or
+  void. No two letters share a row. The same goes for a new proposal, except that the row with its
+  title, sponsor, deadline, lead and lead investigator is only tested.
+- Those rows, in any order, turn back into the same proposal. A letter whose row says that it's
+  valid comes back valid exactly if the proposal needs it, and a void one never does.
+- Each write to a proposal first asks for a row lock and then runs the check of its token. A change
+  asks for a second lock before it reads the proposal. Which rows are locked, and which tokens the
+  check refuses, are only tested.
+- A revision with a ceiling only succeeds if the total that it reports is within it. That it saves
+  that same total is only tested.
 - A change or a new proposal only succeeds if the clock was before the deadline that it would save.
 
 The compiler checks that no route writes to a proposal in any other way, apart from deleting it, and
-that only the route for letters can sign one.
+that only the route for letters can sign a letter of an existing proposal.
 
 These are only tested:
 
 - That each route, and each step of a revision, makes the edit that was asked for or is rightly
-  refused, and that Postgres gives back what was saved, with its valid letters still valid.
-  Generated histories go through the routes, and each report and each reloaded proposal is compared
-  with a separate model.
+  refused. Generated histories go through the routes, and each report and each reloaded proposal is
+  compared with a separate model.
+- That the right rows are written and read back, so that a valid letter stays valid and a void one
+  stays void.
+- That a new proposal starts with no letter signed, and that `GET /proposals/:id` shows the right
+  budget and letters.
 - The JSON, a refusal's `code`, `field` and message, which of several refusals comes first, the
   numbers in the limits, and that a preview gives the same reply and saves nothing.
 - That no office can see or change another's proposals, and nor can the admin's token. No reply
