@@ -1,5 +1,56 @@
 # Reviews
 
+## 2027-01-08, second review, of ee422c6
+
+**No bug found.** I looked where the review below didn't, and didn't check again what's called proved.
+
+### What I tried
+
+All of it went over HTTP, to the built program on Postgres.
+
+- **The build from before the ticket (a8e3fe3).** 5,000 random changes and previews, with no
+  `leaving_staff` or an empty one, got the same replies from both builds, byte for byte. Today's build
+  also read the old one's 100 proposals, and repeated its 137 kept replies, unchanged.
+- **Listing and paths.** Pages of 250 proposals among another office's, and a cursor that's made up,
+  another office's, or for a deleted proposal. Paths with `..`, `//` or `%2f`, and other methods.
+- **Values on their way through SQL.** Names like `NULL`, `{a,b}` and `\u0000` spelled out, the id
+  `null`, rates with exponents, and deadlines with nanoseconds.
+- **Other databases.** One with 10,000 proposals, and one with ids in English order and its own time zone,
+  date style and isolation. Two copies started together on an empty one.
+- **Repeats.** One key on a preview and then on its change. One key sent six times at once to two
+  copies, 100 times over. Long keys, gzip and hanging up didn't get around the allowance.
+- **A copy that's frozen, or stopped while busy.** The other copy's writes waited 6 s. Retried there,
+  each of 196 revisions was saved once.
+- **One office crowding out another,** with 128 of the largest previews at once, 2,000 waiting writes,
+  1,000 stalled uploads or 200 unread replies. The other office's requests all succeeded, in 2.6 s at
+  worst. With 700 writers at work, the admin still replaced their token at once, even for office 1.
+- **README.md's commands** give the totals that it says.
+
+### For the owner to decide
+
+I saw each of these, and none is in the earlier list. The amounts are from the reef study, with every
+letter signed.
+
+1. **A change isn't tied to its preview.** A preview of README.md's lead change gave 388,800.00. I
+   then raised `cy-pay` to 90,000.00, as a colleague might. The same lead change saved 452,800.00, and
+   its voided letters can't be restored. There's no version to send, and `If-Match` is ignored.
+2. **`POST …/lead-change?preview=true` makes the change,** and voids four letters. README.md only
+   offers `/preview`, but an unknown name in a query is ignored, while one in a body gets 400.
+3. **A `PUT` takes a slip for a change.** Putting North with just its name and its present rate drops
+   its cap and its exclusions, so the total goes from 359,500.00 to 402,000.00. Putting Ada's salary as
+   `ada_pay` instead of `ada-pay` pays her twice. The report shows both, but letters are void by then.
+4. **The deadline is judged just before saving, and not when a change arrives or is committed.** One
+   that came in time, but waited for the proposal's lock, got `past_deadline`. One that passed the
+   check, and was then held up by my lock on the table of letters, was saved 3 s late. Rule 6 in
+   NOTES.md says "only before the deadline", while README.md speaks only of the check.
+5. **Changing a leaked `ADMIN_TOKEN` isn't enough.** A token that it handed out for office 1 still
+   opened the admin's proposals afterward, as NOTES.md says. That token also spends the admin's
+   allowance of kept replies. Replacing any office's token then gets 429 if it's sent with a key.
+6. **A large write's report can be lost.** If the reply was over 1 MiB, its repeat gets `already_done`,
+   as README.md says. That has no id for a new proposal, and no `GET` gives the released letters.
+7. **Nothing bounds what an office stores.** Four offices entered 2,500 proposals each, and a restart
+   renewed a spent allowance, both as NOTES.md says. So one office could fill the disk for all.
+
 ## 2027-01-08, of 48af35e
 
 **No bug found.**
