@@ -1177,6 +1177,28 @@ test "the admin's token doesn't open an office's proposal, but a token that it h
   })
 }
 
+// ## Queries
+
+test "a write that asks for a preview in its query is refused, and a bare ? is no query" {
+  with_signed_study((office, path) => {
+    for (method, route, body) in [
+      ("POST", "/lead-change?preview=true", ada_moves_west),
+      ("POST", "/lead-change/preview?x=1", ada_moves_west),
+      ("POST", "/revision?dry_run=1", revision([to_west])[..]),
+      ("DELETE", "/lines/boat?preview", ""),
+      ("DELETE", "?preview=true", ""),
+    ] {
+      expect office.call(method, "{path}{route}", body).status() == 400
+    }
+
+    shown = office.get("{path}?x=1")
+    expect shown.text_at("lead") == "north" and shown.int_at("budget.total_cents") == 359_500_00
+    expect shown.int_at("letters.valid.size") == 7
+    expect office.post("{path}/lead-change?", ada_moves_west).int_at("budget.total_cents")
+      == 388_800_00
+  })
+}
+
 // ## Replacing a token
 
 fn replace_token() -> TestClient {
