@@ -1199,6 +1199,50 @@ test "a write that asks for a preview in its query is refused, and a bare ? is n
   })
 }
 
+// Returns a call to every route that isn't a GET, by a client who may make it. They all work, in
+// this order.
+fn every_write(office: TestClient, path: Str) -> List<(TestClient, Text, Text, Text)> {
+  var calls: List<(TestClient, Text, Text, Text)> = [(office, "POST", "/proposals", reef_study)]
+  for (method, route, body) in every_call(office, path) {
+    if method != "GET" { calls.push((office, method, "{path}{route}", body)) }
+  }
+
+  calls.push((admin(), "POST", "/offices", `{"name":"west"}`))
+  calls.push((admin(), "POST", "/offices/2/token", ""))
+  calls
+}
+
+table QueryPart | text: Str {
+  name          | "preview"
+  value         | "true"
+  equals        | "="
+  ampersand     | "&"
+  semicolon     | ";"
+  question_mark | "?"
+  plus          | "+"
+  escape        | "%20"
+  bad_escape    | "%"
+}
+
+type QueryParts = List<QueryPart> where 1 <= it.size <= 4
+
+test "whatever its route and its query, a write that has one saves nothing" (parts: QueryParts) {
+  set_time_limit(10m)
+  query = parts.map(part => part.text).join("")
+  with_server(() => {
+    office = add_office("north")
+    for (client, method, route, body) in every_write(office, add_study(office)) {
+      before = test_db.read_rows()
+      expect client.call(method, "{route}?{query}", body).status() == 400
+      expect anonymous().call(method, "{route}?{query}", body).status() == 401
+      expect test_db.read_rows() == before
+
+      // So it was only the query that was refused.
+      expect is_success(client.call(method, "{route}?", body).status())
+    }
+  })
+}
+
 // ## Replacing a token
 
 fn replace_token() -> TestClient {
