@@ -27,9 +27,12 @@ Each has the answer that the program gives today.
 11. A revision changes no direct cost unless a step puts or removes that line, or `trim` names it.
     Trimming never raises a line, or cuts it below its floor.
 12. Nobody who left in a change is listed as moved by it, or is asked to sign.
+13. A write that has a query saves nothing.
 
 ## Other rules
 
+- The 400 for a query comes before a 403, 404, 405, 413 or 429. Without a valid token, that request
+  gets 401, even if there's no such route.
 - Institutions and their overhead rules are entered for each proposal, so a new rate in one never
   changes another.
 - A proposal has up to 100 institutions, 500 staff and 5,000 lines. A line or a cap is 0 to

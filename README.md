@@ -57,8 +57,9 @@ A **report** has the `previous_total_cents`, the new `budget` with its subcontra
 has the `id`, `from_cents` and `to_cents` of each line whose amount differs, sorted by id, with null
 for a line that wasn't there or is gone.
 
-A malformed body gets 400. A change that the proposal refuses gets 409, with a `code` such as
-`not_a_partner`, `outdated_letter` or `past_deadline`.
+A malformed body gets 400, and so does a `POST`, `PUT`, `PATCH` or `DELETE` with anything after a `?`.
+A change that the proposal refuses gets 409, with a `code` such as `not_a_partner`, `outdated_letter`
+or `past_deadline`.
 
 A **revision** makes up to 1,000 `steps` in order, as one change. Each is an object with one key, and
 does what its route would. The first that's refused refuses them all, with a `field` like `steps[0]`.
@@ -178,6 +179,7 @@ These are only tested:
   budget and letters.
 - The JSON, a refusal's `code`, `field` and message, which of several refusals comes first, the
   numbers in the limits, and that a preview gives the same reply and saves nothing.
+- That a write with a query is refused on every route, and saves nothing.
 - That no office can see or change another's proposals, and nor can the admin's token. No reply
   shows whether one is there, though a new proposal's id shows how many have been entered.
 - That a replaced token stops working, even for requests that had already arrived.

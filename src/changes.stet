@@ -17,8 +17,6 @@ import ./values { Code }
 import ./views { Report }
 
 pub fn add_routes(edit router: http.Router<Bearer>) {
-  // A preview has a path of its own, since a misspelled flag in a query would be ignored, and the
-  // change would then void letters for good.
   router.change("POST /proposals/:id/lead-change", change_lead)
   router.query("POST /proposals/:id/lead-change/preview", preview_lead_change)
   router.change("POST /proposals/:id/withdrawal", withdraw)

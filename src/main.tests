@@ -1199,6 +1199,15 @@ test "a write that asks for a preview in its query is refused, and a bare ? is n
   })
 }
 
+test "a write's query is refused before its path or its caller's role, but a GET's isn't" {
+  with_server(() => {
+    office = add_office("north")
+    expect office.post("/nowhere?x=1", "").status() == 400
+    expect office.post("/offices?x=1", `{"name":"west"}`).status() == 400
+    expect office.get("/nowhere?x=1").status() == 404
+  })
+}
+
 // Returns a call to every route that isn't a GET, by a client who may make it. They all work, in
 // this order.
 fn every_write(office: TestClient, path: Str) -> List<(TestClient, Text, Text, Text)> {

@@ -1,4 +1,5 @@
-// Keeps one office from using up what all of them share. Every request goes through here.
+// Every request goes through here. It refuses a write that has a query, and keeps one office from
+// using up what all of them share.
 import error
 import settings
 import server/http
@@ -31,6 +32,11 @@ pub FairShares is http.Order<Bearer> {
     steps: http.OrderSteps<Bearer>,
   ) -> http.Response {
     arrived.require_path()
+    if is_write_with_query(arrived.request()) {
+      if arrived.caller() is none { arrived.require_caller() }
+      fail error.bad_request("A POST, PUT, PATCH or DELETE can't have a query.")
+    }
+
     route = arrived.require_route()
     if not route.writes { return arrived.run(steps, route) }
     bearer = arrived.caller() else return arrived.run(steps, route)
@@ -45,6 +51,14 @@ pub FairShares is http.Order<Bearer> {
       @within_allowance(office, () => arrived.run(steps, route))
     })
   }
+}
+
+// A handler would ignore the query, even one such as ?preview=true. This goes by the method, so
+// that a preview is refused whenever its change would be.
+fn is_write_with_query(request: http.Request) -> Bool {
+  ["POST", "PUT", "PATCH", "DELETE"].has(request.method)
+    and request.target().cut('?').1 is some(query)
+    and not query.is_empty()
 }
 
 fn in_turn(office: Str, write: fn() -> http.Response fails error.Error) -> http.Response {
