@@ -239,15 +239,56 @@ test "institutions that leave are released from their letters, and their costs s
   })
 }
 
-test "a signer who leaves isn't released from a letter that's unsigned or already void" {
+test "a signer who leaves isn't released from a letter that they never signed" {
   with_server(() => {
     office = add_office("north")
-    (unsigned, void) = (add_study(office), add_study(office))
-    sign_all(office, void)
-    _ = office.delete("{void}/lines/boat")
-    for path in [unsigned, void] {
-      expect office.post("{path}/withdrawal", south_drops_out).json_at("released_letters") == "[]"
+    path = add_study(office)
+    expect office.post("{path}/withdrawal", south_drops_out).json_at("released_letters") == "[]"
+  })
+}
+
+test "someone whose letter is void is released from what they signed when they leave, and only then" {
+  with_signed_study((office, path) => {
+    unpaid = office.delete("{path}/lines/di-pay")
+    expect unpaid.int_at("budget.total_cents") == 341_500_00
+    expect unpaid.json_at("released_letters") == "[]"
+
+    expect office.delete("{path}/staff/di").json_at("released_letters")
+      == `[{"signer":"di","signer_name":"Di","role":"staff","recipient":"south",`
+        + `"recipient_name":"South College","amount_cents":1000000}]`
+    expect office.delete("{path}/lines/boat").json_at("released_letters") == "[]"
+  })
+}
+
+test "a partner that withdraws after a lead change is released from its latest letter" {
+  with_signed_study((office, path) => {
+    (signs_again, recipient) = each((false, "north"), (true, "west"))
+    moved = office.post("{path}/lead-change", ada_moves_west)
+    if signs_again {
+      _ = office.post("{path}/letters", moved.json_at("letters.sign_again.2.letter"))
     }
+
+    report = previewed(office, "{path}/withdrawal", south_drops_out)
+    expect report.int_at("budget.total_cents") == 384_000_00
+    expect listed(report, "released_letters", "signer") == "south"
+    expect listed(report, "released_letters", "recipient") == recipient
+    expect listed(report, "released_letters", "amount_cents") == "1800000"
+  })
+}
+
+test "nobody is released who's put back within a revision, or who joined and signed nothing" {
+  with_signed_study((office, path) => {
+    _ = office.delete("{path}/lines/di-pay")
+    report = previewed(office, "{path}/revision", revision([
+      step_for("remove_person", "di"),
+      step_for("put_person", "di", `{"name":"Di","institution":"south"}`),
+    ]))
+
+    expect report.json_at("released_letters") == "[]"
+    expect listed(report, "letters.sign_again", "letter.signer") == "north south di"
+
+    _ = office.put("{path}/staff/eve", `{"name":"Eve","institution":"south"}`)
+    expect office.delete("{path}/staff/eve").json_at("released_letters") == "[]"
   })
 }
 
