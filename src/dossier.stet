@@ -103,6 +103,9 @@ pub fn Dossier.replaced_by(self, terms: Terms) -> read Terms? {
   @void.first_where(earlier => earlier.has_same_signer(terms))
 }
 
+// It's its signer's latest letter.
+pub spec fn Dossier.keeps(self, terms: Terms) -> Bool { @valid.has(terms) or @void.has(terms) }
+
 // Nobody has two different letters, or one that's in both lists.
 pub spec fn has_one_from_each(valid: [Terms], void: [Terms]) -> Bool {
   (every a in valid {

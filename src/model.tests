@@ -386,7 +386,8 @@ pub fn Model.to_sign_again(self) -> List<Renewal> {
 }
 
 pub fn Model.released_since(self, before: Model) -> List<Terms> {
-  before.valid.filter((signer, _) => not @needed().has(signer)).values()
+  leavers = before.needed().keys().filter(signer => not @needed().has(signer))
+  leavers.filter_map(signer => before.valid.get(signer) else before.void.get(signer))
 }
 
 pub fn Model.staff_moved_since(self, before: Model) -> List<Move> {

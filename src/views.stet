@@ -138,12 +138,13 @@ pub fn Report.of(id: ProposalId, outcome: Outcome) -> Report {
     outcome.before.proposal, outcome.after.proposal, result.changed_amounts,
   )
 
-  // Nobody is released from a letter that didn't bind them, or while they're still taking part.
+  // Whoever leaves is released from what they last signed, and nobody else is, or twice.
   claim every terms: Terms {
     result.released_letters.has(terms)
-      == (outcome.before.valid.has(terms)
-        and not takes_part(outcome.after.proposal, signer_of(terms)))
+      == (outcome.before.keeps(terms) and not takes_part(outcome.after.proposal, signer_of(terms)))
   }
+
+  claim result.released_letters.all_distinct(terms => signer_of(terms))
 
   // Nobody who is off the staff is listed as moved, or is asked to sign.
   claim every person: Code {
