@@ -28,6 +28,7 @@ Each has the answer that the program gives today.
     Trimming never raises a line, or cuts it below its floor.
 12. Nobody who left in a change is listed as moved by it, or is asked to sign.
 13. A write that has a query saves nothing.
+14. A report releases just the signers who left and had signed, once each, from their latest letter.
 
 ## Other rules
 

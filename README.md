@@ -52,10 +52,10 @@ again, because its letter's recipient changed.
 | `GET /healthz` (anyone) | | 200 when it's ready |
 
 A **report** has the `previous_total_cents`, the new `budget` with its subcontracts, the
-`moved_staff` and `moved_lines`, and the `released_letters` of signers who left. Its `letters` are
-`valid`, `unsigned`, or to `sign_again`, each of which says what `changed`. Its `changed_amounts`
-has the `id`, `from_cents` and `to_cents` of each line whose amount differs, sorted by id, with null
-for a line that wasn't there or is gone.
+`moved_staff` and `moved_lines`, and the `released_letters`: the latest letter, valid or void, of each
+signer who left. Its `letters` are `valid`, `unsigned`, or to `sign_again`, each of which says what
+`changed`. Its `changed_amounts` has the `id`, `from_cents` and `to_cents` of each line whose amount
+differs, sorted by id, with null for a line that wasn't there or is gone.
 
 A malformed body gets 400, and so does a `POST`, `PUT`, `PATCH` or `DELETE` with anything after a `?`.
 A change that the proposal refuses gets 409, with a `code` such as `not_a_partner`, `outdated_letter`
@@ -92,7 +92,7 @@ the `moving_lines`. The former lead becomes a partner, or leaves everything to t
 
 **Leaving.** In a lead change or a withdrawal, `leaving_staff` lists the ids of people who leave the
 proposal, wherever they work. An id that's given twice counts once. They aren't moved or asked to
-sign, and a valid letter of theirs is released. The reply is 409 for an id that isn't on the staff
+sign, and their latest letter is released. The reply is 409 for an id that isn't on the staff
 (`unknown_person`), or for someone who's also in `moving_staff` (`moving_and_leaving`), would be the
 lead investigator (`investigator_not_at_lead`) or holds a line (`person_has_lines`). So reassign or
 remove a leaver's lines first, which a revision can do in the same change.
@@ -139,9 +139,9 @@ These are proved of a proposal in memory:
 - A report lists every needed letter that isn't valid. It's under `sign_again`, with just what
   changed, if its signer has a void one, and otherwise under `unsigned`.
 - A report gives the totals before and after, and just the staff and lines that moved. It releases
-  just the letters that were valid and whose signers have left. It lists just the amounts that
-  differ, once each and sorted by id. Nobody who ends up off the staff is listed as moved, or is
-  asked to sign.
+  just the signers who left and had signed, once each, from their latest letter. It lists just the
+  amounts that differ, once each and sorted by id. Nobody who ends up off the staff is listed as
+  moved, or is asked to sign.
 - A revision voids no letter whose terms end unchanged, and makes none valid. It changes no line's
   amount, category or description unless a step puts or removes that line, or `trim` names it.
 - A fit ends within its ceiling, and changes nothing if the total was within it already. It changes

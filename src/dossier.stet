@@ -44,8 +44,11 @@ pub fn Dossier.new(take proposal: Proposal, signed: [Terms] = [], voided: [Terms
   valid = signed.filter(terms => required.has(terms))
 
   var void = signed.filter(terms => not required.has(terms))
+  proof joining_keeps_signers_apart(void, voided)
   void.extend(voided)
+  prove void.all_distinct(terms => signer_of(terms))
   void.retain(terms => terms.has_signer_among(required))
+  prove void.all_distinct(terms => signer_of(terms))
   prove every terms in required { takes_part(proposal, signer_of(terms)) }
   prove every signer: Holder { has_letter(required, signer) == takes_part(proposal, signer) }
   prove every terms in valid { signed.has(terms) and required.has(terms) }
@@ -106,15 +109,16 @@ pub fn Dossier.replaced_by(self, terms: Terms) -> read Terms? {
 // It's its signer's latest letter.
 pub spec fn Dossier.keeps(self, terms: Terms) -> Bool { @valid.has(terms) or @void.has(terms) }
 
-// Nobody has two different letters, or one that's in both lists.
+// Nobody has two letters, in one list or across both.
 pub spec fn has_one_from_each(valid: [Terms], void: [Terms]) -> Bool {
-  (every a in valid {
-    every b in valid { signer_of(a) != signer_of(b) or a == b }
-  })
-    and (every a in void {
-      every b in void { signer_of(a) != signer_of(b) or a == b }
-    })
+  valid.all_distinct(terms => signer_of(terms))
+    and void.all_distinct(terms => signer_of(terms))
     and (every a in valid {
       every b in void { signer_of(a) != signer_of(b) }
     })
+}
+
+pub proof fn joining_keeps_signers_apart(some_letters: [Terms], others: [Terms]) {
+  require has_one_from_each(some_letters, others)
+  claim (some_letters + others).all_distinct(terms => signer_of(terms))
 }

@@ -289,6 +289,7 @@ fn Children.of(dossier: Dossier) -> Children {
 
 fn Children.terms(self, is_void: Bool) -> List<Terms> {
   claim every terms: Terms { result.has(terms) == @has_letter(terms, is_void) }
+  claim result.all_distinct(terms => terms)
 
   @letters.values().filter(letter => letter.is_void == is_void).map(letter => letter.terms)
 }
@@ -359,5 +360,6 @@ proof fn ids_tell_signers_apart(a: LetterRow, b: LetterRow) {
 proof fn keys_keep_signers_apart(children: Children, signed: [Terms], voided: [Terms]) {
   require every terms in signed { children.has_letter(terms, is_void: false) }
   require every terms in voided { children.has_letter(terms, is_void: true) }
+  require signed.all_distinct(terms => terms) and voided.all_distinct(terms => terms)
   claim has_one_from_each(signed, voided)
 }

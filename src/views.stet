@@ -3,7 +3,7 @@ import json { Json }
 import server/row_ids
 import ./access { ProposalId }
 import ./budget { Budget, is_spent_at }
-import ./dossier { Dossier }
+import ./dossier { Dossier, joining_keeps_signers_apart }
 import ./letters { Difference, Terms, has_letter, signer_of, takes_part }
 import ./proposal { Details, Institution, Line, Person, Proposal }
 import ./storage { Outcome }
@@ -104,7 +104,7 @@ pub data Report is Json {
   moved_lines: List<Move>,
   changed_amounts: List<AmountChange>,
   letters: Checklist,
-  // Letters that were valid, and whose signers have left the proposal.
+  // The latest letter, valid or void, of each signer who has left the proposal.
   released_letters: List<Terms>,
 }
 
@@ -152,6 +152,7 @@ pub fn Report.of(id: ProposalId, outcome: Outcome) -> Report {
   }
 
   Outcome { before, after } = outcome
+  proof joining_keeps_signers_apart(before.valid, before.void)
   prove every terms in after.required { takes_part(after.proposal, signer_of(terms)) }
   Report {
     id,
@@ -161,7 +162,9 @@ pub fn Report.of(id: ProposalId, outcome: Outcome) -> Report {
     moved_lines: line_moves(before.proposal, after.proposal),
     changed_amounts: amount_changes(before.proposal, after.proposal),
     letters: Checklist.of(after),
-    released_letters: before.valid.filter(terms => not terms.has_signer_among(after.required)),
+    released_letters: (before.valid + before.void).filter(
+      terms => not terms.has_signer_among(after.required)
+    ),
   }
 }
 
