@@ -1387,6 +1387,25 @@ test "once a token has been replaced, no write of its that was held up is saved"
   })
 }
 
+// ## Writes that are held up until the deadline
+
+fn set_deadline(office: TestClient, path: Str, deadline: Moment) {
+  expect office.patch(path, json.object().put("deadline", "{deadline}").finish()).status() == 200
+}
+
+test "a lead change that waits for the letters until its deadline isn't saved" {
+  with_signed_study((office, path) => {
+    set_deadline(office, path, Clock.now() + 2s)
+    while_locked("lock table letter in exclusive mode", 4s, () => {
+      reply = office.post("{path}/lead-change", ada_moves_west)
+      expect reply.status() == 409 and reply.text_at("code") == "past_deadline"
+    })
+
+    shown = office.get(path)
+    expect shown.text_at("lead") == "north" and shown.int_at("letters.valid.size") == 7
+  })
+}
+
 // ## Sharing the server
 
 test "edits that are waiting for one office's proposal don't hold up another office" {
