@@ -1406,6 +1406,58 @@ test "a lead change that waits for the letters until its deadline isn't saved" {
   })
 }
 
+// The library keeps its replies in acted_once.
+const written_tables: List<Literal> = [
+  "office", "proposal", "institution", "person", "budget_line", "letter", "acted_once",
+]
+
+// A test that calls this runs with each kind of lock on each table.
+fn any_lock() -> Sql {
+  name = Sql.name(written_tables[each(0..written_tables.size)])
+  match each(0..3) {
+    0 => "lock table {name} in share mode"
+    1 => "lock table {name} in exclusive mode"
+    else => "select from {name} for update"
+  }
+}
+
+test "whatever holds a write up, it's either answered before its deadline or saves nothing" {
+  set_time_limit(10m)
+  with_signed_study((office, path) => {
+    lock = any_lock()
+    for at, (client, method, route, body) in every_write(office, path) {
+      // Neither deleting a proposal nor the admin's routes have a deadline.
+      if (method == "DELETE" and route == path) or route.starts_with("/offices") { continue }
+
+      deadline = Clock.now() + 2s
+      set_deadline(office, path, deadline)
+      (retrying, before) = (keyed(client, "{at}"), test_db.read_rows())
+      while_locked(db.unchecked(lock), 4s, () => {
+        reply = retrying.call(method, route, body.replace("2099-03-02T17:00:00Z", "{deadline}"))
+        if Clock.now() < deadline {
+          expect is_success(reply.status())
+          return
+        }
+
+        expect reply.status() == 409 and reply.text_at("code") == "past_deadline"
+        expect test_db.read_rows() == before
+        set_deadline(office, path, Clock.now() + 1h)
+        expect is_success(retrying.call(method, route, body).status())
+      })
+    }
+  })
+}
+
+test "an extension is saved even if it's held up past the deadline that it replaces" {
+  with_signed_study((office, path) => {
+    set_deadline(office, path, Clock.now() + 2s)
+    extension = step("details", `{"deadline":"2099-01-01T00:00:00Z"}`)
+    while_locked("lock table letter in exclusive mode", 4s, () => {
+      expect office.post("{path}/revision", revision([to_west, extension])).status() == 200
+    })
+  })
+}
+
 // ## Sharing the server
 
 test "edits that are waiting for one office's proposal don't hold up another office" {

@@ -41,6 +41,10 @@ pub fn find(edit tx: Tx, office: Office, id: ProposalId) -> Dossier {
 pub fn add(edit tx: Tx, office: Office, dossier: Dossier) -> ProposalId {
   claim if succeeds { check_deadline(dossier) returned _ }
   claim if succeeds {
+    after save_children(_, _, _, _, _) returned _ { check_deadline(dossier) returned _ }
+  }
+
+  claim if succeeds {
     any save_children(_, _, id, was, rows) returned _ {
       id == result and was == Children {} and rows.records(dossier)
     }
@@ -89,6 +93,12 @@ pub fn update(
 
   claim if succeeds {
     any save_summary(_, _, _, saved) returned _ { saved.describes(result.after.proposal) }
+  }
+
+  // Saving may wait for a lock, so the deadline has to be checked afterward.
+  claim if succeeds {
+    (after save_summary(_, _, _, _) returned _ { check_deadline(result.after) returned _ })
+      and after save_children(_, _, _, _, _) returned _ { check_deadline(result.after) returned _ }
   }
 
   access.lock_office(edit tx, office)
