@@ -17,7 +17,8 @@ Each has the answer that the program gives today.
 4. The total counts each direct cost once, plus each institution's overhead under its own rules.
 5. A letter is valid only while its signer's role, its recipient and its amount are all unchanged,
    and nobody is asked to sign again unless their letter changed.
-6. A change is saved whole or not at all, and only before the deadline.
+6. A change is saved whole or not at all, and only if all of its rows were written before the
+   deadline. Making its reply, keeping that for repeats, and the commit itself may still end later.
 7. No grants office sees or changes another's proposals.
 8. Once the admin has been given an office's new token, nothing is saved for its old one.
 9. A revision is one change, however many steps it has. It costs no letter whose terms end
@@ -59,6 +60,8 @@ Each has the answer that the program gives today.
   deadline. It can still be read or deleted. A past deadline can't be saved, though a revision may
   pass through one. Deadlines are shown in UTC, and one that falls after 9999 there has a year such
   as `+010000`.
+- A write that's held up past its deadline gets `past_deadline` once the wait is over. If it gets
+  `busy` or runs out of its 30 seconds first, it gets that reply instead.
 - A revision that has several faults gets the first of these: 400 for any malformed part, the first
   step that's refused, `unknown_line` or `over_ceiling` from its fit, and `past_deadline`. A step
   that's refused for its `leaving_staff` counts like any other.

@@ -112,6 +112,12 @@ revision counts as one change.
 | `partner` | The lead | Its subcontract |
 | `lead_investigator` or `staff` | Their institution | The lines that they hold |
 
+**The deadline.** A change, a letter or a new proposal is checked against the deadline that it would
+save, both before and after its rows are written. If it was held up until then, it gets 409
+`past_deadline` and saves nothing. What follows the second check isn't covered: making the reply,
+keeping it for repeats, and the commit itself. So a write can still end late by as long as those take,
+as when the database's disk or network stalls.
+
 ## What's proved, and what's tested
 
 The proofs cover every call that returns. They say nothing of one that panics or runs out of time.
@@ -163,7 +169,9 @@ turning a proposal into rows, and rows back into a proposal.
   check refuses, are only tested.
 - A revision with a ceiling only succeeds if the total that it reports is within it. That it saves
   that same total is only tested.
-- A change or a new proposal only succeeds if the clock was before the deadline that it would save.
+- A change, a letter or a new proposal only succeeds if the clock was before the deadline that it
+  would save, when it was read after the calls that save its rows and one more statement. That this
+  statement leaves the commit no lock to wait for is only tested.
 
 The compiler checks that no route writes to a proposal in any other way, apart from deleting it, and
 that only the route for letters can sign a letter of an existing proposal.

@@ -41,7 +41,7 @@ pub fn find(edit tx: Tx, office: Office, id: ProposalId) -> Dossier {
 pub fn add(edit tx: Tx, office: Office, dossier: Dossier) -> ProposalId {
   claim if succeeds { check_deadline(dossier) returned _ }
   claim if succeeds {
-    after save_children(_, _, _, _, _) returned _ { check_deadline(dossier) returned _ }
+    after save_children(_, _, _, _, _) returned _ { finish_in_time(_, dossier) returned _ }
   }
 
   claim if succeeds {
@@ -62,6 +62,7 @@ pub fn add(edit tx: Tx, office: Office, dossier: Dossier) -> ProposalId {
     """))
 
   save_children(edit tx, office, id, Children {}, Children.of(dossier))
+  finish_in_time(edit tx, dossier)
   id
 }
 
@@ -97,8 +98,10 @@ pub fn update(
 
   // Saving may wait for a lock, so the deadline has to be checked afterward.
   claim if succeeds {
-    (after save_summary(_, _, _, _) returned _ { check_deadline(result.after) returned _ })
-      and after save_children(_, _, _, _, _) returned _ { check_deadline(result.after) returned _ }
+    (after save_summary(_, _, _, _) returned _ { finish_in_time(_, result.after) returned _ })
+      and after save_children(_, _, _, _, _) returned _ {
+        finish_in_time(_, result.after) returned _
+      }
   }
 
   access.lock_office(edit tx, office)
@@ -109,6 +112,7 @@ pub fn update(
 
   save_summary(edit tx, office, summary, Summary.of(id, after.proposal))
   save_children(edit tx, office, id, Children.of(before), Children.of(after))
+  finish_in_time(edit tx, after)
   Outcome { before, after }
 }
 
@@ -151,6 +155,16 @@ fn changed(
     check_deadline(before)
     fail e.refusal
   }
+}
+
+// Queued statements and deferred foreign keys would otherwise be left to the commit, where they can
+// wait for a lock. So this runs them all, and then checks the deadline again.
+fn finish_in_time(edit tx: Tx, dossier: Dossier) {
+  claim before check_deadline(_) { Tx.execute_and_count returned _ }
+  claim if succeeds { check_deadline(dossier) returned _ }
+
+  _ = tx.execute_and_count("set constraints all immediate")
+  check_deadline(dossier)
 }
 
 // This is given the dossier as it would be saved, so that a late proposal can get an extension.
