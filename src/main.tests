@@ -1621,6 +1621,28 @@ test "an office's kept replies stay within its allowance, and past it only keys 
   })
 }
 
+test "a repeat gets its first reply once the allowance is spent, and a new key is still refused" {
+  with_small_allowance(() => {
+    office = add_office("north")
+    first = keyed(office, "first").post("/proposals", reef_study)
+    path = "/proposals/{first.int_at("id")}"
+    var edits = 0
+    while keyed(office, "{edits}").patch(path, "\{\"title\":\"{edits}\"}").status() == 200 {
+      edits += 1
+    }
+
+    repeat = keyed(office, "first").post("/proposals", reef_study)
+    expect repeat.status() == 201 and repeat.body == first.body
+    expect office.get("/proposals").int_at("items.size") == 1
+
+    expect keyed(office, "new").patch(path, `{"title":"Lagoon study"}`).status() == 429
+    expect office.get(path).text_at("title") == "{edits - 1}"
+
+    // As README.md says, the last 2,050 KiB aren't used, and each of these replies counts as 3.
+    expect edits + 1 == (3 * 1024 - 2050) / 3 + 1
+  })
+}
+
 // ## Searches of every route
 
 // The next test tries this proposal's words in each input of each route, so it has very few.
