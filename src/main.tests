@@ -1572,10 +1572,10 @@ fn with_small_allowance(scene: fn()) {
   test_db.run(main, database.Migrations.steps, settings: ["KEPT_REPLIES_MIB=3"], scene)
 }
 
-// Each report on this proposal is about 250 KB.
-fn wordy_study() -> Text {
+// Each report on this proposal is about 250 KB, with the usual number of people.
+fn wordy_study(people: Size = 200) -> Text {
   person = json.object().put("name", "𝄞".repeat(300)).put("institution", "north").finish()
-  staff = List.filled_by(200, at => "\"p{at}\": {person},").join("")
+  staff = List.filled_by(people, at => "\"p{at}\": {person},").join("")
   reef_study.replace(`"staff": {`, `"staff": {` + staff)
 }
 
@@ -1640,6 +1640,79 @@ test "a repeat gets its first reply once the allowance is spent, and a new key i
 
     // As README.md says, the last 2,050 KiB aren't used, and each of these replies counts as 3.
     expect edits + 1 == (3 * 1024 - 2050) / 3 + 1
+  })
+}
+
+fn spend_allowance(office: TestClient) {
+  statuses =
+    List.filled_by(4, at => keyed(office, "spend-{at}").post("/proposals", wordy_study()).status())
+  expect statuses.last() == 429
+}
+
+test "spending the allowance changes no repeat's reply, on any route, and lets no new key through" {
+  with_small_allowance(() => {
+    office = add_office("north")
+    path = add_study(office)
+
+    // Replacing a token ignores its key. Deleting the proposal withholds the replies that show it.
+    is_deleted = each(false, true)
+    var calls = every_write(office, path).filter(((_, method, route, _)) => {
+      not route.ends_with("token")
+        and not route.ends_with("preview")
+        and (is_deleted or (method, route) != ("DELETE", path))
+    })
+
+    // This one's reply is too large to keep.
+    calls.push((office, "POST", "/proposals", wordy_study(490)))
+
+    expect send_keyed(calls, "first").all(((status, _)) => is_success(status))
+    repeated = send_keyed(calls, "first")
+    expect repeated.last()?.1.contains("already_done") == true
+
+    for client in [office, admin()] { spend_allowance(client) }
+    before = (test_db.read_rows(), kept_bytes())
+    expect send_keyed(calls, "first") == repeated
+    expect send_keyed(calls, "new").all(((status, _)) => status == 429)
+    expect (test_db.read_rows(), kept_bytes()) == before
+  })
+}
+
+// Sends each call under a key of its own, and returns each reply's status and body.
+fn send_keyed(calls: [(TestClient, Text, Text, Text)], prefix: Str) -> List<(Int, Text)> {
+  List.filled_by(calls.size, at => {
+    (client, method, route, body) = calls[at]
+    reply = keyed(client, "{prefix}-{at}").call(method, route, body)
+    (reply.status(), reply.body)
+  })
+}
+
+test "writes that are sent twice at once, as the allowance runs out, are each told if they were saved" {
+  with_small_allowance(() => {
+    office = add_office("north")
+    body = wordy_study()
+    statuses =
+      tasks.map_index(12, at => keyed(office, "{at % 6}").post("/proposals", body).status())
+    expect statuses[..6] == statuses[6..] and statuses.has(429)
+    expect statuses[..6].count(status => status == 201)
+      == office.get("/proposals").int_at("items.size")
+    expect 0 < kept_bytes() <= 3 << 20
+  })
+}
+
+test "a new key gets 429 for a spent allowance before its write is refused for anything in it" {
+  with_small_allowance(() => {
+    office = add_office("north")
+    path = add_study(office)
+    for client in [office, admin()] { spend_allowance(client) }
+    for reply in [
+      keyed(office, "new").patch(path, `{"title":null}`),
+      keyed(office, "new").delete("/proposals/999"),
+      keyed(office, "new")
+        .post("/proposals", reef_study.replace(`"lead": "north"`, `"lead": "east"`)),
+      keyed(admin(), "new").post("/offices/2/token", ""),
+    ] {
+      expect reply.status() == 429 and reply.header("retry-after").to_int() is not none
+    }
   })
 }
 
