@@ -30,6 +30,8 @@ Each has the answer that the program gives today.
 12. Nobody who left in a change is listed as moved by it, or is asked to sign.
 13. A write that has a query saves nothing.
 14. A report releases just the signers who left and had signed, once each, from their latest letter.
+15. An office's kept replies stay within its allowance, and a spent allowance never hides that a write
+    was saved.
 
 ## Other rules
 
@@ -69,7 +71,9 @@ Each has the answer that the program gives today.
 - An office's writes take turns. One that has waited 20 seconds gets 429 `busy`, and isn't made.
   Replacing an office's token waits for the writes that are under way.
 - Each copy of the server counts kept replies by itself, and starts afresh when it's restarted.
-  Once an office's allowance is spent, even a repeat of a write that was made gets 429.
+- Once an office's allowance is spent, a new key gets 429 after any 403, 413 or malformed key, and
+  before any other refusal. A used key on a different request gets 409 `key_reused`. Replacing a
+  token keeps no reply and is never a repeat, so with any key it then gets 429.
 - An office may store any number of proposals. They're all numbered from one counter, so an office
   can tell how many the others have entered.
 - The admin can reach an office's proposals by giving itself that office's new token.

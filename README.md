@@ -82,7 +82,12 @@ reached. A line that isn't there gets 409 `unknown_line`. The `field` of both is
 
 To retry a write safely, send an `Idempotency-Key` header. For a day, a repeat gets the first reply,
 or 409 `already_done` if that was over 1 MiB. Each office may have 2,048 MiB of replies kept in a
-day, or `KEPT_REPLIES_MIB` if you set that. Past it, a write gets 429 unless it has no key.
+day, or `KEPT_REPLIES_MIB` if you set that. Once that's spent, a write with a new key gets 429 and
+isn't made, while a repeat, or a write with no key, is answered as usual.
+
+The allowance counts as spent once less than 2,050 KiB of it is left, which is room for two of the
+largest replies. Each reply counts as its size, rounded up to a whole KiB, plus 1 KiB. So with
+`KEPT_REPLIES_MIB=3` the 429s begin after 341 reports on the example, which come to about 0.53 MiB.
 
 ## How it works things out
 
@@ -192,7 +197,7 @@ These are only tested:
   shows whether one is there, though a new proposal's id shows how many have been entered.
 - That a replaced token stops working, even for requests that had already arrived.
 - That other offices are served while one office's writes are waiting, and that its kept replies
-  stay within its allowance.
+  stay within its allowance. That a repeat gets the same reply once the allowance is spent.
 - That simultaneous changes take turns, and that a crash or a lost reply never saves half of one.
 - That generated requests get no 500, and that the largest allowed proposal doesn't overflow or run
   out of time. On it, 1,000 steps and a `trim` of every line are answered within five seconds.

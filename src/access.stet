@@ -63,6 +63,17 @@ pub Office is verbs.Caller<Bearer> {
   }
 }
 
+// A kind of caller whose office can be told before its transaction begins.
+pub trait SignsIn<C>: verbs.Caller<C> { bearer_of(by: Self.By) -> C }
+
+pub Office is SignsIn<Bearer> {
+  fn bearer_of(by: SignedIn<Bearer>) -> Bearer { by.id }
+}
+
+pub Staff<C: Copy + Owned> is SignsIn<C> {
+  fn bearer_of(by: Staff<C>) -> C { by.id }
+}
+
 // Every write begins with this, and so takes turns with the replacement of the office's token. None
 // is then saved after that, and a stream of them can't hold it off.
 pub fn lock_office(edit tx: Tx, office: Office) {

@@ -12,29 +12,30 @@ import ./proposal {
 }
 import ./refusals { explained, explained_misfit, explained_step }
 import ./revision { RefusedStep, Revision }
+import ./sharing { add_change }
 import ./storage
 import ./values { Code }
 import ./views { Report }
 
 pub fn add_routes(edit router: http.Router<Bearer>) {
-  router.change("POST /proposals/:id/lead-change", change_lead)
+  add_change(edit router, "POST /proposals/:id/lead-change", change_lead)
   router.query("POST /proposals/:id/lead-change/preview", preview_lead_change)
-  router.change("POST /proposals/:id/withdrawal", withdraw)
+  add_change(edit router, "POST /proposals/:id/withdrawal", withdraw)
   router.query("POST /proposals/:id/withdrawal/preview", preview_withdrawal)
 
   // The largest revision takes about 0.1 s, which is too near the usual limit on a slow machine.
   router.with(http.Options { cpu: 5s }, group => {
-    group.change("POST /proposals/:id/revision", revise)
+    add_change(edit group, "POST /proposals/:id/revision", revise)
     group.query("POST /proposals/:id/revision/preview", preview_revision)
   })
 
-  router.change("PATCH /proposals/:id", edit_details)
-  router.change("PUT /proposals/:id/lead-investigator", appoint_investigator)
-  router.change("PUT /proposals/:id/institutions/:code", put_institution)
-  router.change("PUT /proposals/:id/staff/:code", put_person)
-  router.change("DELETE /proposals/:id/staff/:code", remove_person)
-  router.change("PUT /proposals/:id/lines/:code", put_line)
-  router.change("DELETE /proposals/:id/lines/:code", remove_line)
+  add_change(edit router, "PATCH /proposals/:id", edit_details)
+  add_change(edit router, "PUT /proposals/:id/lead-investigator", appoint_investigator)
+  add_change(edit router, "PUT /proposals/:id/institutions/:code", put_institution)
+  add_change(edit router, "PUT /proposals/:id/staff/:code", put_person)
+  add_change(edit router, "DELETE /proposals/:id/staff/:code", remove_person)
+  add_change(edit router, "PUT /proposals/:id/lines/:code", put_line)
+  add_change(edit router, "DELETE /proposals/:id/lines/:code", remove_line)
 }
 
 fn apply(

@@ -8,6 +8,7 @@ import system
 import server/config
 import server/db { Db, Tx }
 import server/http
+import server/kept_replies
 import ./access { Bearer, Role }
 import ./changes
 import ./database
@@ -38,6 +39,7 @@ fn add_routes(edit router: http.Router<Bearer>) {
     changes.add_routes(edit group)
   })
 
+  kept_replies.delete_when_expired(edit router)
   router.health("/healthz", () => true)
 }
 
@@ -69,7 +71,7 @@ fn main() {
   // connections. Each has its own copy of anything that's created inside this call
   // (`stet doc SERVICE.cores`).
   cores.each(config.core_count(port), _ => {
-    with Db = opened {
+    with Db = opened, settings.Given = settings.give(shares) {
       http.serve(
         host,
         port,

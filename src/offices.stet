@@ -5,15 +5,15 @@ import server/auth
 import server/db { Tx }
 import server/http { Created }
 import server/row
-import server/verbs { Verbs }
 import ./access { Admin, Bearer }
+import ./sharing { add_change }
 import ./values { Name }
 
 pub fn add_routes(edit router: http.Router<Bearer>) {
-  router.change("POST /offices", add_office)
+  add_change(edit router, "POST /offices", add_office)
 
   // A token is never stored, so a retry can't be sent the same one. It gets a new one.
-  router.change("POST /offices/:id/token", replace_token, key: :ignored)
+  add_change(edit router, "POST /offices/:id/token", replace_token, key: :ignored)
 }
 
 data NewOffice is Json { name: Name }

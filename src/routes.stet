@@ -10,7 +10,7 @@ import ./dossier { Dossier }
 import ./letters { Terms }
 import ./proposal { Details, Institution, Line, Person, Proposal }
 import ./refusals { explained }
-import ./sharing
+import ./sharing { add_change }
 import ./storage { Summary }
 import ./values { Code, Name }
 import ./views { ProposalView }
@@ -18,12 +18,12 @@ import ./views { ProposalView }
 pub fn add_routes(edit router: http.Router<Bearer>) {
   router.with(
     http.Options { max_body: sharing.largest_body },
-    group => group.change("POST /proposals", create),
+    group => add_change(edit group, "POST /proposals", create),
   )
   router.query("GET /proposals", list)
   router.query("GET /proposals/:id", show)
-  router.change("DELETE /proposals/:id", remove)
-  router.change("POST /proposals/:id/letters", record_letter)
+  add_change(edit router, "DELETE /proposals/:id", remove)
+  add_change(edit router, "POST /proposals/:id/letters", record_letter)
 }
 
 data NewProposal is Json {
