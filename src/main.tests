@@ -49,6 +49,36 @@ test "only the admin adds offices and hands out tokens, and a new token ends the
   })
 }
 
+test "the admin's own office can't be given a token, and keeps its proposals" {
+  with_server(() => {
+    path = add_study(admin())
+    refused = admin().post("/offices/1/token", "")
+    expect refused.status() == 404 and refused.body == admin().post("/offices/9/token", "").body
+    expect admin().get(path).status() == 200
+  })
+}
+
+test "a token that an earlier build handed out for the admin's office opens nothing" {
+  inserts: [Sql] = [
+    "update office set token_hash = sha256('the token that office 1 was given') where id = 1",
+    "insert into office (name, token_hash) values ('north', sha256('the token that office 2 was given'))",
+  ]
+
+  test_db.run(main, database.Migrations.steps, inserts: inserts, () => {
+    path = add_study(admin())
+    expect with_token("north", "the token that office 2 was given").get("/proposals").status()
+      == 200
+
+    stray = with_token("stray", "the token that office 1 was given")
+    for (method, route, body) in every_call(admin(), path) {
+      expect stray.call(method, "{path}{route}", body).status() == 401
+    }
+
+    expect stray.post("/proposals", reef_study).status() == 401
+    expect admin().get(path).status() == 200
+  })
+}
+
 // ## Proposals
 
 // It has the same people and costs as the proposal in samples.tests.
