@@ -16,6 +16,8 @@ pub type Role = office | admin
 
 // Whose token a request came with. The admin's has no hash, since it isn't stored.
 pub type Bearer { pub readonly office_id: Int, token_hash: [u8; 32]? }
+  // No stored token acts for the admin's office, and no other office acts without one.
+  claim (@office_id == admin_id) == (@token_hash is none)
 
 // The library calls its highest role "staff", which here would mean a proposal's researchers.
 pub type Admin = Staff<Bearer>
