@@ -77,6 +77,6 @@ Each has the answer that the program gives today.
 - An office may store any number of proposals. They're all numbered from one counter, so an office
   can tell how many the others have entered.
 - The admin can reach an office's proposals by giving itself that office's new token.
-- The admin is office 1, and can keep proposals of its own. A token that it hands out for office 1
-  opens just those, and outlasts a change of `ADMIN_TOKEN`.
+- The admin is office 1, and can keep proposals of its own. Only `ADMIN_TOKEN` opens those. Asking
+  for office 1's token gets 404, and one that an earlier build handed out gets 401.
 - `/healthz` doesn't check the database.

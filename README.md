@@ -178,6 +178,9 @@ turning a proposal into rows, and rows back into a proposal.
   would save, when it was read after the calls that save its rows and one more statement. That this
   statement leaves the commit no lock to wait for is only tested.
 
+It's also proved that no stored token signs in as the admin's office. That the admin can't hand one
+out for it is only tested.
+
 The compiler checks that no route writes to a proposal in any other way, apart from deleting it, and
 that only the route for letters can sign a letter of an existing proposal.
 

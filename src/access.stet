@@ -45,6 +45,9 @@ pub fn sign_in(request: http.SignInRequest, admin_token: keys.Key) -> auth.SignI
     request.bearer(),
     hash => {
       owner = Offices.whole().find_by_token<TokenOwner>("token_hash", hash) else return :unknown
+
+      // An earlier build may have stored a token for the admin's office.
+      if owner.id == admin_id { return :unknown }
       :found(Bearer { office_id: owner.id, token_hash: hash }, Int(Role.office))
     },
     bearer => "{bearer.office_id}",
@@ -99,8 +102,9 @@ Offices is tables.OfMember {
   member_column = "id"
 }
 
+// The admin's own row is left out, so that it can't be given a token.
 pub fn offices(admin: Admin) -> sql.Writable<Offices, sql.Everyone> {
-  Offices.whole().for_staff(admin)
+  Offices.whole().for_staff(admin).where("id <> {admin_id}")
 }
 
 pub type Proposals {}
