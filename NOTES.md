@@ -2,12 +2,7 @@
 
 ## Open questions
 
-Each has the answer that the program gives today.
-
-- **May someone in `leaving_staff` still hold budget lines?** No: the change gets 409
-  `person_has_lines`, as removing them would. Dropping their lines would break rule 3, and nothing
-  says who should get them. The office reassigns or removes the lines first, which it can do in the
-  same revision. The other choice is to pass them to an institution.
+There are none.
 
 ## Rules that must always hold
 
@@ -35,8 +30,6 @@ Each has the answer that the program gives today.
 
 ## Other rules
 
-- The 400 for a query comes before a 403, 404, 405, 413 or 429. Without a valid token, that request
-  gets 401, even if there's no such route.
 - Institutions and their overhead rules are entered for each proposal, so a new rate in one never
   changes another.
 - A proposal has up to 100 institutions, 500 staff and 5,000 lines. A line or a cap is 0 to
@@ -45,6 +38,8 @@ Each has the answer that the program gives today.
 - An id within a proposal has 1 to 40 lower-case letters, digits, hyphens or underscores. A name,
   a title or a description has 1 to 300 characters, and isn't all white space.
 - A new proposal's body may be 10 MiB, and any other 512 KiB, however many steps it has.
+- The 400 for a write's query comes before a 403, 404, 405, 413 or 429. Without a valid token, that
+  request gets 401, even if there's no such route.
 - Only a partner can be promoted, so an institution that's new to the proposal is added first.
 - The lead can leave only in a lead change. A proposal may have no partners.
 - A letter has its signer's and its recipient's names, so renaming either voids it.
@@ -62,8 +57,8 @@ Each has the answer that the program gives today.
   deadline. It can still be read or deleted. A past deadline can't be saved, though a revision may
   pass through one. Deadlines are shown in UTC, and one that falls after 9999 there has a year such
   as `+010000`.
-- A write that's held up past its deadline gets `past_deadline` once the wait is over. If it gets
-  `busy` or runs out of its 30 seconds first, it gets that reply instead.
+- A write that's held up past its deadline gets `past_deadline` once the wait is over. One that's
+  still waiting gets `busy` (below), or 503 after 30 seconds, as it would before the deadline.
 - A revision that has several faults gets the first of these: 400 for any malformed part, the first
   step that's refused, `unknown_line` or `over_ceiling` from its fit, and `past_deadline`. A step
   that's refused for its `leaving_staff` counts like any other.

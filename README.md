@@ -86,7 +86,7 @@ day, or `KEPT_REPLIES_MIB` if you set that. Once that's spent, a write with a ne
 isn't made, while a repeat, or a write with no key, is answered as usual.
 
 The allowance counts as spent once less than 2,050 KiB of it is left, which is room for two of the
-largest replies. Each reply counts as its size, rounded up to a whole KiB, plus 1 KiB. So with
+largest replies. Each key counts as 1 KiB, plus any reply that's kept, rounded up to a whole KiB. So with
 `KEPT_REPLIES_MIB=3` the 429s begin after 341 reports on the example, which come to about 0.53 MiB.
 
 ## How it works things out
@@ -178,8 +178,9 @@ turning a proposal into rows, and rows back into a proposal.
   would save, when it was read after the calls that save its rows and one more statement. That this
   statement leaves the commit no lock to wait for is only tested.
 
-It's also proved that no stored token signs in as the admin's office. That the admin can't hand one
-out for it is only tested.
+It's also proved that a caller is in the admin's office exactly if they're signed in with no stored
+token. That only `ADMIN_TOKEN` signs in that way, and that office 1 can't be given a token, are only
+tested.
 
 The compiler checks that no route writes to a proposal in any other way, apart from deleting it, and
 that only the route for letters can sign a letter of an existing proposal.

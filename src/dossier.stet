@@ -106,7 +106,7 @@ pub fn Dossier.replaced_by(self, terms: Terms) -> read Terms? {
   @void.first_where(earlier => earlier.has_same_signer(terms))
 }
 
-// It's its signer's latest letter.
+// Whether these are the terms of their signer's latest letter.
 pub spec fn Dossier.keeps(self, terms: Terms) -> Bool { @valid.has(terms) or @void.has(terms) }
 
 // Nobody has two letters, in one list or across both.

@@ -138,7 +138,7 @@ pub fn Report.of(id: ProposalId, outcome: Outcome) -> Report {
     outcome.before.proposal, outcome.after.proposal, result.changed_amounts,
   )
 
-  // Whoever leaves is released from what they last signed, and nobody else is, or twice.
+  // Whoever leaves is released once, from what they last signed, and nobody else is.
   claim every terms: Terms {
     result.released_letters.has(terms)
       == (outcome.before.keeps(terms) and not takes_part(outcome.after.proposal, signer_of(terms)))
