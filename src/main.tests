@@ -1,41 +1,27 @@
 // These tests run the real server beside an empty database, on a simulated network and clock.
 import error
 import json { Json }
-import keys { FakeKeys }
 import sql
 import tasks
 import server/access_test { Customer }
-import server/db { Schema }
+import server/db
 import server/request_search
-import server/scenarios { Reply, TestClient, anonymous, as_user, kill, start, wait }
+import server/scenarios { Reply, TestClient, anonymous, kill, start, wait }
 import server/test_db
 import server/two_worlds
 import ./model { Draft, Edit, Model, Step, as_revision, in_any_order }
 import ./overhead { Category }
-import ./proposal { Details, Institution, Line, Person }
+import ./proposal { Details }
 import ./samples
-import ./values { Code, Name }
+import ./scenes/helpers {
+  Entered, ada_moves_west, add_office, add_study, admin, after, every_call, every_write, fitted,
+  is_success, keyed, leaving, listed, previewed, reef_study, refusal, refusal_and_field,
+  refused_revision, replace_token, revision, set_deadline, sign_all, south_drops_out, step,
+  step_for, stored_staff, supplies, to_north, to_west, while_locked, with_eve_and_flo, with_field,
+  with_prepared_server, with_server, with_signed_study, with_token,
+}
 
 with scenarios
-
-const admin_token: Str = "the admin's token for tests"
-
-// The test database accepts any client, so its password is empty.
-with Keys, KeyChecks =
-  FakeKeys.with_keys([("DATABASE_URL", "".bytes), ("ADMIN_TOKEN", admin_token.bytes)])
-
-fn with_server(scene: fn()) { test_db.run(main, database.Migrations.steps, scene) }
-
-fn with_token(name: Str, token: Str) -> TestClient {
-  as_user(name).with_header("authorization", "Bearer {token}")
-}
-
-fn admin() -> TestClient { with_token("admin", admin_token) }
-
-fn add_office(name: Str) -> TestClient {
-  id = admin().post("/offices", json.object().put("name", name).finish()).int_at("id")
-  with_token(name, admin().post("/offices/{id}/token", "").text_at("token"))
-}
 
 test "only the admin adds offices and hands out tokens, and a new token ends the last one" {
   with_server(() => {
@@ -64,7 +50,7 @@ test "a token that an earlier build handed out for the admin's office opens noth
     "insert into office (name, token_hash) values ('north', sha256('the token that office 2 was given'))",
   ]
 
-  test_db.run(main, database.Migrations.steps, inserts: inserts, () => {
+  with_prepared_server(inserts: inserts, () => {
     path = add_study(admin())
     expect with_token("north", "the token that office 2 was given").get("/proposals").status()
       == 200
@@ -80,16 +66,6 @@ test "a token that an earlier build handed out for the admin's office opens noth
 }
 
 // ## Proposals
-
-// It has the same people and costs as the proposal in samples.tests.
-const reef_study: Str = embed "../examples/reef-study.json"
-
-// Returns the new proposal's path.
-fn add_study(office: TestClient, body: Str = reef_study) -> Text {
-  "/proposals/{office.post("/proposals", body).int_at("id")}"
-}
-
-fn refusal(reply: Reply) -> Text { "{reply.status()} {reply.text_at("code")}" }
 
 test "a proposal outlasts a restart just as it was entered, until it's deleted" {
   with_server(() => {
@@ -142,19 +118,6 @@ test "a proposal that breaks a rule isn't saved" {
 
 // ## Letters
 
-// Records each letter that has never been signed.
-fn sign_all(office: TestClient, path: Str) {
-  shown = office.get(path)
-  for at in 0..shown.int_at("letters.unsigned.size") {
-    expect office.post("{path}/letters", shown.json_at("letters.unsigned.{at}")).status() == 204
-  }
-}
-
-// Returns one field of each item in a reply's list.
-fn listed(reply: Reply, list: Str, field: Str) -> Text {
-  List.filled_by(reply.int_at("{list}.size"), at => reply.text_at("{list}.{at}.{field}")).join(" ")
-}
-
 test "a letter is recorded only with the terms that the proposal needs" {
   with_server(() => {
     office = add_office("north")
@@ -196,9 +159,6 @@ test "a person and an institution with one id each keep their own letter, valid 
 }
 
 // ## Rearranging
-
-const ada_moves_west: Str = `{"new_lead":"west","lead_investigator":"ada"}`
-const south_drops_out: Str = `{"partner":"south","successor":"west"}`
 
 test "when the lead investigator moves, the office learns the new total and who signs again" {
   with_server(() => {
@@ -341,12 +301,6 @@ test "a preview reports just what the change would, and saves nothing" {
 
 // ## Editing
 
-fn supplies(cents: Int, holder: Str = `{"institution":"north"}`) -> Text {
-  `{"description":"Nets","category":"supplies","amount_cents":CENTS,"holder":HOLDER}`
-    .replace("CENTS", "{cents}")
-    .replace("HOLDER", holder)
-}
-
 test "a lead investigator can move to an institution that's new to the proposal" {
   with_server(() => {
     office = add_office("north")
@@ -443,38 +397,6 @@ test "nothing changes after the deadline, until it's extended" {
 }
 
 // ## Revisions
-
-const to_west: Str = `{"lead_change":{"new_lead":"west","lead_investigator":"ada"}}`
-const to_north: Str = `{"lead_change":{"new_lead":"north","lead_investigator":"ada"}}`
-
-fn step(key: Str, body: Str) -> Text { json.object().raw(key, body).finish() }
-
-// A step that holds a route's body, plus the id from its path.
-fn step_for(key: Str, id: Str, body: Str = "\{}") -> Text {
-  comma = if body == "\{}" { "" } else { "," }
-  step(key, "\{\"id\":\"{id}\"{comma}{body[1..]}")
-}
-
-fn revision(steps: [Text]) -> Text { json.object().raw_list("steps", steps).finish() }
-
-fn with_signed_study(scene: fn(TestClient, Str)) {
-  with_server(() => {
-    office = add_office("north")
-    path = add_study(office)
-    sign_all(office, path)
-    scene(office, path)
-  })
-}
-
-// Expects the same refusal from the route and its preview, and that nothing is saved.
-fn refused_revision(office: TestClient, path: Str, body: Str) -> Reply {
-  before = office.get(path).body
-  reply = previewed(office, "{path}/revision", body)
-  expect not is_success(reply.status()) and office.get(path).body == before
-  reply
-}
-
-fn refusal_and_field(reply: Reply) -> Text { "{refusal(reply)} {reply.text_at("field")}" }
 
 test "moving money between two of a partner's lines in one revision costs no letter" {
   with_signed_study((office, path) => {
@@ -680,11 +602,6 @@ test "a revision is judged only by the deadline that it would save" {
 
 // ## Fitting to a ceiling
 
-fn fitted(steps: [Text], ceiling_cents: Int, trim: Str) -> Text {
-  fit = json.object().put("ceiling_cents", ceiling_cents).raw("trim", trim)
-  json.object().raw_list("steps", steps).object("fit", fit).finish()
-}
-
 const just_boat: Str = `[{"line":"boat"}]`
 
 test "a fit cuts each line to its floor in turn, and the last by no more than it has to" {
@@ -774,29 +691,6 @@ test "a malformed fit gets 400, even after a step that would be refused" {
 }
 
 // ## People who leave
-
-// Eve at South and Flo at North hold no lines. All nine letters are signed.
-fn with_eve_and_flo(scene: fn(TestClient, Str)) {
-  with_server(() => {
-    office = add_office("north")
-    path = add_study(office)
-    _ = office.put("{path}/staff/eve", `{"name":"Eve","institution":"south"}`)
-    _ = office.put("{path}/staff/flo", `{"name":"Flo","institution":"north"}`)
-    sign_all(office, path)
-    expect office.get(path).int_at("letters.valid.size") == 9
-    scene(office, path)
-  })
-}
-
-fn with_field(body: Str, name: Str, value: Str) -> Text {
-  "{body.trim_suffix("}")},\"{name}\":{value}}"
-}
-
-fn leaving(body: Str, ids: Str) -> Text { with_field(body, "leaving_staff", ids) }
-
-fn stored_staff(office: TestClient, path: Str) -> Text {
-  json.decode<Entered>(office.get(path).body).staff.keys().join(" ")
-}
 
 test "someone who leaves with their partner is released, and isn't moved or asked to sign" {
   with_eve_and_flo((office, path) => {
@@ -981,13 +875,6 @@ fn send(office: TestClient, path: Str, asked: Edit) -> Reply {
   }
 }
 
-fn previewed(office: TestClient, route: Str, body: Str) -> Reply {
-  preview = office.post("{route}/preview", body)
-  reply = office.post(route, body)
-  expect (preview.status(), preview.body) == (reply.status(), reply.body)
-  reply
-}
-
 fn expect_items<T: Json + Owned>(reply: Reply, list: Str, expected: [T]) {
   expect in_any_order(json.decode<List<T>>(reply.json_at(list))) == in_any_order(expected)
 }
@@ -1006,18 +893,6 @@ fn expect_report(report: Reply, before: Model, after: Model) {
   expect_items(report, "moved_lines", after.lines_moved_since(before))
   expect_items(report, "released_letters", after.released_since(before))
   expect report.json_at("changed_amounts") == json.encode(after.amounts_changed_since(before))
-}
-
-// A proposal as it's sent to the server, and shown by it.
-data Entered is Json {
-  title: Name,
-  sponsor: Name,
-  deadline: Moment,
-  lead: Code,
-  lead_investigator: Code,
-  institutions: Map<Code, Institution>,
-  staff: Map<Code, Person>,
-  lines: Map<Code, Line>,
 }
 
 fn Entered.of(expected: Model) -> Entered {
@@ -1203,29 +1078,6 @@ test "the database itself refuses to lose the lead or strand a cost" {
   })
 }
 
-// Returns a call to each route under a new reef study's path. They all work, in this order.
-fn every_call(office: TestClient, path: Str) -> List<(Text, Text, Text)> {
-  _ = office.put("{path}/staff/ed", `{"name":"Ed","institution":"north"}`)
-  [
-    ("GET", "", ""),
-    ("POST", "/letters", office.get(path).json_at("letters.unsigned.0")),
-    ("PATCH", "", `{"title":"Lagoon study"}`),
-    ("PUT", "/lead-investigator", `{"person":"ben"}`),
-    ("PUT", "/institutions/east", `{"name":"East","overhead":{"rate_percent":10}}`),
-    ("PUT", "/staff/flo", `{"name":"Flo","institution":"north"}`),
-    ("DELETE", "/staff/ed", ""),
-    ("PUT", "/lines/nets", supplies(1)),
-    ("DELETE", "/lines/boat", ""),
-    ("POST", "/withdrawal/preview", south_drops_out),
-    ("POST", "/withdrawal", south_drops_out),
-    ("POST", "/lead-change/preview", ada_moves_west),
-    ("POST", "/lead-change", ada_moves_west),
-    ("POST", "/revision/preview", revision([to_north])),
-    ("POST", "/revision", revision([to_north])),
-    ("DELETE", "", ""),
-  ]
-}
-
 test "the admin's token doesn't open an office's proposal, but a token that it hands out does" {
   with_server(() => {
     office = add_office("north")
@@ -1279,19 +1131,6 @@ test "a write's query is refused before its path or its caller's role, but a GET
   })
 }
 
-// Returns a call to every route that isn't a GET, by a client who may make it. They all work, in
-// this order.
-fn every_write(office: TestClient, path: Str) -> List<(TestClient, Text, Text, Text)> {
-  var calls: List<(TestClient, Text, Text, Text)> = [(office, "POST", "/proposals", reef_study)]
-  for (method, route, body) in every_call(office, path) {
-    if method != "GET" { calls.push((office, method, "{path}{route}", body)) }
-  }
-
-  calls.push((admin(), "POST", "/offices", `{"name":"west"}`))
-  calls.push((admin(), "POST", "/offices/2/token", ""))
-  calls
-}
-
 table QueryPart | text: Str {
   name          | "preview"
   value         | "true"
@@ -1324,30 +1163,6 @@ test "whatever its route and its query, a write that has one saves nothing" (par
 }
 
 // ## Replacing a token
-
-fn replace_token() -> TestClient {
-  with_token("renewed", admin().post("/offices/2/token", "").text_at("token"))
-}
-
-// Runs `scene` while another session holds a lock, which it lets go after `span`.
-fn while_locked(lock: sql.Statement, span: Duration = 5s, scene: concurrent fn()) {
-  var session = test_db.of_scene()
-  session.idle_transaction_timeout = none
-  with db.Pool = db.new_pool(), db.Db = session {
-    _ = tasks.all(
-      () => db.transaction_no_retry(tx => {
-        _ = tx.execute_and_count(lock)
-        wait(span)
-      }),
-      () => after(100ms, scene),
-    )
-  }
-}
-
-fn after<R>(delay: Duration, step: fn() -> R) -> R {
-  wait(delay)
-  step()
-}
 
 test "a lead change whose body is still arriving when its token is replaced isn't made" {
   with_server(() => {
@@ -1418,10 +1233,6 @@ test "once a token has been replaced, no write of its that was held up is saved"
 }
 
 // ## Writes that are held up until the deadline
-
-fn set_deadline(office: TestClient, path: Str, deadline: Moment) {
-  expect office.patch(path, json.object().put("deadline", "{deadline}").finish()).status() == 200
-}
 
 test "a lead change that waits for the letters until its deadline isn't saved" {
   with_signed_study((office, path) => {
@@ -1581,8 +1392,6 @@ test "a write that waits too long for its turn is refused, and isn't made" {
   })
 }
 
-fn is_success(status: Int) -> Bool { 200 <= status < 300 }
-
 // The first office's writes are all held up while `crowd` runs.
 fn expect_served_during(other: TestClient, path: Str, crowd: concurrent fn()) {
   while_locked("select id from office where id = 2 for update", () => {
@@ -1599,7 +1408,7 @@ fn expect_served_during(other: TestClient, path: Str, crowd: concurrent fn()) {
 
 // Each office is allowed 3 MiB of them.
 fn with_small_allowance(scene: fn()) {
-  test_db.run(main, database.Migrations.steps, settings: ["KEPT_REPLIES_MIB=3"], scene)
+  with_prepared_server(settings: ["KEPT_REPLIES_MIB=3"], scene)
 }
 
 // Each report on this proposal is about 250 KB, with the usual number of people.
@@ -1608,8 +1417,6 @@ fn wordy_study(people: Size = 200) -> Text {
   staff = List.filled_by(people, at => "\"p{at}\": {person},").join("")
   reef_study.replace(`"staff": {`, `"staff": {` + staff)
 }
-
-fn keyed(office: TestClient, key: Str) -> TestClient { office.with_header("idempotency-key", key) }
 
 fn kept_bytes() -> Int {
   test_db.rows("select coalesce(sum(length(response)), 0) from acted_once")[0][0]?.to_int()
