@@ -18,7 +18,7 @@ import ./scenes/helpers {
   is_success, keyed, leaving, listed, previewed, reef_study, refusal, refusal_and_field,
   refused_revision, replace_token, revision, set_deadline, sign_all, south_drops_out, step,
   step_for, stored_staff, supplies, to_north, to_west, while_locked, with_eve_and_flo, with_field,
-  with_prepared_server, with_server, with_signed_study, with_token,
+  with_prepared_server, with_server, with_signed_study, with_study, with_token,
 }
 
 with scenarios
@@ -161,10 +161,7 @@ test "a person and an institution with one id each keep their own letter, valid 
 // ## Rearranging
 
 test "when the lead investigator moves, the office learns the new total and who signs again" {
-  with_server(() => {
-    office = add_office("north")
-    path = add_study(office)
-    sign_all(office, path)
+  with_signed_study((office, path) => {
     before = office.get(path)
 
     // North adds 50% to Ben's 40,000, and South still adds 3,000. West adds 60% to its 150,000,
@@ -196,10 +193,7 @@ test "when the lead investigator moves, the office learns the new total and who 
 }
 
 test "changing the lead back restores the total, but not the letters" {
-  with_server(() => {
-    office = add_office("north")
-    path = add_study(office)
-    sign_all(office, path)
+  with_signed_study((office, path) => {
     _ = office.post("{path}/lead-change", ada_moves_west)
     report = office.post("{path}/lead-change", ada_moves_west.replace("west", "north"))
     expect report.int_at("budget.total_cents") == 359_500_00
@@ -208,11 +202,7 @@ test "changing the lead back restores the total, but not the letters" {
 }
 
 test "institutions that leave are released from their letters, and their costs stay" {
-  with_server(() => {
-    office = add_office("north")
-    path = add_study(office)
-    sign_all(office, path)
-
+  with_signed_study((office, path) => {
     // South's 15,000 now bears West's 60% in place of 20%, and none of North's 50%.
     report = office.post("{path}/withdrawal", south_drops_out)
     expect report.int_at("budget.total_cents") == 359_500_00 + 6_000_00 - 9_000_00
@@ -230,9 +220,7 @@ test "institutions that leave are released from their letters, and their costs s
 }
 
 test "a signer who leaves isn't released from a letter that they never signed" {
-  with_server(() => {
-    office = add_office("north")
-    path = add_study(office)
+  with_study((office, path) => {
     expect office.post("{path}/withdrawal", south_drops_out).json_at("released_letters") == "[]"
   })
 }
@@ -283,10 +271,7 @@ test "nobody is released who's put back within a revision, or who joined and sig
 }
 
 test "a preview reports just what the change would, and saves nothing" {
-  with_server(() => {
-    office = add_office("north")
-    path = add_study(office)
-    sign_all(office, path)
+  with_signed_study((office, path) => {
     for (route, body) in [("lead-change", ada_moves_west), ("withdrawal", south_drops_out)] {
       before = office.get(path).body
       preview = office.post("{path}/{route}/preview", body)
@@ -302,9 +287,7 @@ test "a preview reports just what the change would, and saves nothing" {
 // ## Editing
 
 test "a lead investigator can move to an institution that's new to the proposal" {
-  with_server(() => {
-    office = add_office("north")
-    path = add_study(office)
+  with_study((office, path) => {
     east = `{"name":"East","overhead":{"rate_percent":10.25,"subcontract_cap_cents":0}}`
     expect office.put("{path}/institutions/east", east).status() == 200
 
@@ -341,9 +324,7 @@ test "every kind of edit voids just the letters whose terms it changes" {
 }
 
 test "a report lists a line whose amount changed, with null if it's new or gone" {
-  with_server(() => {
-    office = add_office("north")
-    path = add_study(office)
+  with_study((office, path) => {
     for (method, route, body, changes) in [
       ("PUT", "/lines/nets", supplies(0), `[{"id":"nets","from_cents":null,"to_cents":0}]`),
       ("PUT", "/lines/nets", supplies(7), `[{"id":"nets","from_cents":0,"to_cents":7}]`),
@@ -357,9 +338,7 @@ test "a report lists a line whose amount changed, with null if it's new or gone"
 }
 
 test "a person is removed only once their lines are, and a misspelled id is refused" {
-  with_server(() => {
-    office = add_office("north")
-    path = add_study(office)
+  with_study((office, path) => {
     expect refusal(office.delete("{path}/staff/ben")) == "409 person_has_lines"
     expect refusal(office.delete("{path}/lines/ben-pya")) == "409 unknown_line"
     expect office.delete("{path}/lines/ben-pay").int_at("budget.direct_cents") == 195_000_00
@@ -369,11 +348,9 @@ test "a person is removed only once their lines are, and a misspelled id is refu
 }
 
 test "nothing changes after the deadline, until it's extended" {
-  with_server(() => {
-    office = add_office("north")
-    path = add_study(office)
+  with_study((office, path) => {
     deadline = Clock.now() + 1h
-    expect office.patch(path, json.object().put("deadline", "{deadline}").finish()).status() == 200
+    set_deadline(office, path, deadline)
 
     wait(deadline - Clock.now() - 1s)
     expect office.put("{path}/lines/nets", supplies(1)).status() == 200
@@ -820,7 +797,7 @@ test "a change that's refused for its leavers says why, alone or as a step, and 
 
 test "a late change is refused for its deadline before its leavers, unless it's a step" {
   with_eve_and_flo((office, path) => {
-    _ = office.patch(path, json.object().put("deadline", "{Clock.now() + 1h}").finish())
+    set_deadline(office, path, Clock.now() + 1h)
     wait(1h)
     movers = with_field(ada_moves_west, "moving_staff", `["flo"]`)
     for (key, body, ids, alone, as_step) in [
@@ -946,18 +923,14 @@ test "through any history, what's reported and what's saved match the model" (
 // ## Races, faults and other offices
 
 test "of two identical lead changes at once, only one is made" {
-  with_server(() => {
-    office = add_office("north")
-    path = add_study(office)
+  with_study((office, path) => {
     statuses = tasks.map_index(2, _ => office.post("{path}/lead-change", ada_moves_west).status())
     expect statuses.sorted() == [200, 409]
   })
 }
 
 test "a partner can't be promoted and withdrawn at once" {
-  with_server(() => {
-    office = add_office("north")
-    path = add_study(office)
+  with_study((office, path) => {
     calls = [
       ("lead-change", ada_moves_west),
       ("withdrawal", `{"partner":"west","successor":"south"}`),
@@ -984,9 +957,7 @@ test "someone can't leave and be given a line at once" {
 }
 
 test "edits and a letter that race a lead change take turns with it" {
-  with_server(() => {
-    office = add_office("north")
-    path = add_study(office)
+  with_study((office, path) => {
     letter = office.get(path).json_at("letters.unsigned.1")
     replies = tasks.map_index(5, at => match at {
       0 => office.post("{path}/letters", letter)
@@ -1020,44 +991,37 @@ test "revisions that race take turns, so that each is fitted to what the others 
   })
 }
 
+// Sends a change while things fail, and then again under the same key. Returns the retry's report.
+fn retried_after_faults(office: TestClient, path: Str, route: Str, body: Str) -> Reply {
+  _ = office.post("{path}/letters", office.get(path).json_at("letters.unsigned.1"))
+  before = office.get(path).body
+  retrying = keyed(office, route)
+
+  _ = simulate(() => retrying.post("{path}/{route}", body))
+  interrupted = office.get(path).body
+
+  report = retrying.post("{path}/{route}", body)
+  expect report.int_at("previous_total_cents") == 359_500_00
+  expect interrupted == before or interrupted == office.get(path).body
+  report
+}
+
 test "whatever fails, a revision is saved whole or not at all, and a retry gets its report" {
   set_time_limit(10m)
-  with_server(() => {
-    office = add_office("north")
-    path = add_study(office)
-    _ = office.post("{path}/letters", office.get(path).json_at("letters.unsigned.1"))
-    before = office.get(path).body
-    retrying = office.with_header("idempotency-key", "revise")
+  with_study((office, path) => {
     steps = [step("withdrawal", south_drops_out), to_west]
     body = fitted(steps, 359_500_00, `[{"line":"boat"},{"line":"sonar"}]`)
-
-    _ = simulate(() => retrying.post("{path}/revision", body))
-    interrupted = office.get(path).body
-
-    report = retrying.post("{path}/revision", body)
-    expect report.int_at("previous_total_cents") == 359_500_00
+    report = retried_after_faults(office, path, "revision", body)
     expect listed(report, "changed_amounts", "id") == "boat sonar"
     expect listed(report, "released_letters", "signer") == "south"
-    expect interrupted == before or interrupted == office.get(path).body
   })
 }
 
 test "whatever fails, a lead change is saved whole or not at all, and a retry gets its report" {
   set_time_limit(10m)
-  with_server(() => {
-    office = add_office("north")
-    path = add_study(office)
-    _ = office.post("{path}/letters", office.get(path).json_at("letters.unsigned.1"))
-    before = office.get(path).body
-    retrying = office.with_header("idempotency-key", "move")
-
-    _ = simulate(() => retrying.post("{path}/lead-change", ada_moves_west))
-    interrupted = office.get(path).body
-
-    report = retrying.post("{path}/lead-change", ada_moves_west)
-    expect report.int_at("previous_total_cents") == 359_500_00
+  with_study((office, path) => {
+    report = retried_after_faults(office, path, "lead-change", ada_moves_west)
     expect listed(report, "letters.sign_again", "letter.signer") == "south"
-    expect interrupted == before or interrupted == office.get(path).body
   })
 }
 
@@ -1079,9 +1043,7 @@ test "the database itself refuses to lose the lead or strand a cost" {
 }
 
 test "the admin's token doesn't open an office's proposal, but a token that it hands out does" {
-  with_server(() => {
-    office = add_office("north")
-    path = add_study(office)
+  with_study((office, path) => {
     calls = every_call(office, path)
     before = office.get(path)
     expect admin().get("/proposals").int_at("items.size") == 0
@@ -1165,9 +1127,7 @@ test "whatever its route and its query, a write that has one saves nothing" (par
 // ## Replacing a token
 
 test "a lead change whose body is still arriving when its token is replaced isn't made" {
-  with_server(() => {
-    office = add_office("north")
-    path = add_study(office)
+  with_study((office, path) => {
     (late, renewed) = tasks.all(
       () => office.with_slow_body(1s).post("{path}/lead-change", ada_moves_west),
       () => after(200ms, replace_token),
@@ -1239,7 +1199,7 @@ test "a lead change that waits for the letters until its deadline isn't saved" {
     set_deadline(office, path, Clock.now() + 2s)
     while_locked("lock table letter in exclusive mode", 4s, () => {
       reply = office.post("{path}/lead-change", ada_moves_west)
-      expect reply.status() == 409 and reply.text_at("code") == "past_deadline"
+      expect refusal(reply) == "409 past_deadline"
     })
 
     shown = office.get(path)
@@ -1280,7 +1240,7 @@ test "whatever holds a write up, it's either answered before its deadline or sav
           return
         }
 
-        expect reply.status() == 409 and reply.text_at("code") == "past_deadline"
+        expect refusal(reply) == "409 past_deadline"
         expect test_db.read_rows() == before
         set_deadline(office, path, Clock.now() + 1h)
         expect is_success(retrying.call(method, route, body).status())
@@ -1343,9 +1303,7 @@ test "whichever writes an office has waiting, others are served, and its own are
 }
 
 test "slow uploads don't hold up their office's other writes" {
-  with_server(() => {
-    office = add_office("north")
-    path = add_study(office)
+  with_study((office, path) => {
     slow = office.with_slow_body(50s)
     (statuses, served) = tasks.all(
       () => tasks.map_index(8, at => {
@@ -1363,9 +1321,7 @@ test "slow uploads don't hold up their office's other writes" {
 }
 
 test "a body is refused only past its route's limit" {
-  with_server(() => {
-    office = add_office("north")
-    path = add_study(office)
+  with_study((office, path) => {
     for (route, body, most) in [
       ("/proposals", reef_study, 10 << 20),
       ("{path}/withdrawal"[..], south_drops_out, 512 << 10),
@@ -1379,9 +1335,7 @@ test "a body is refused only past its route's limit" {
 }
 
 test "a write that waits too long for its turn is refused, and isn't made" {
-  with_server(() => {
-    office = add_office("north")
-    path = add_study(office)
+  with_study((office, path) => {
     while_locked("select id from office where id = 2 for update", 25s, () => {
       statuses =
         tasks.map_index(3, at => office.put("{path}/lines/nets-{at}", supplies(1)).status())

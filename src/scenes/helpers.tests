@@ -25,10 +25,16 @@ pub fn with_prepared_server(settings: [Str] = [], inserts: [Sql] = [], scene: fn
   test_db.run(main.main, database.Migrations.steps, settings: all, inserts: inserts, scene)
 }
 
-pub fn with_signed_study(scene: fn(TestClient, Str)) {
+// The scene is given an office, and the path of its reef study. No letter is signed.
+pub fn with_study(scene: fn(TestClient, Str)) {
   with_server(() => {
     office = add_office("north")
-    path = add_study(office)
+    scene(office, add_study(office))
+  })
+}
+
+pub fn with_signed_study(scene: fn(TestClient, Str)) {
+  with_study((office, path) => {
     sign_all(office, path)
     scene(office, path)
   })
@@ -36,9 +42,7 @@ pub fn with_signed_study(scene: fn(TestClient, Str)) {
 
 // Eve at South and Flo at North hold no lines. All nine letters are signed.
 pub fn with_eve_and_flo(scene: fn(TestClient, Str)) {
-  with_server(() => {
-    office = add_office("north")
-    path = add_study(office)
+  with_study((office, path) => {
     _ = office.put("{path}/staff/eve", `{"name":"Eve","institution":"south"}`)
     _ = office.put("{path}/staff/flo", `{"name":"Flo","institution":"north"}`)
     sign_all(office, path)
