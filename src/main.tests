@@ -14,8 +14,8 @@ import ./overhead { Category }
 import ./proposal { Details }
 import ./samples
 import ./scenes/helpers {
-  Entered, ada_moves_west, add_office, add_study, admin, after, every_call, every_write, fitted,
-  is_success, keyed, leaving, listed, previewed, reef_study, refusal, refusal_and_field,
+  Call, Entered, ada_moves_west, add_office, add_study, admin, after, calls_on_proposal, every_call,
+  fitted, is_success, keyed, leaving, listed, previewed, reef_study, refusal, refusal_and_field,
   refused_revision, replace_token, revision, set_deadline, sign_all, south_drops_out, step,
   step_for, stored_staff, supplies, to_north, to_west, while_locked, with_eve_and_flo, with_field,
   with_prepared_server, with_server, with_signed_study, with_study, with_token,
@@ -56,11 +56,7 @@ test "a token that an earlier build handed out for the admin's office opens noth
       == 200
 
     stray = with_token("stray", "the token that office 1 was given")
-    for (method, route, body) in every_call(admin(), path) {
-      expect stray.call(method, "{path}{route}", body).status() == 401
-    }
-
-    expect stray.post("/proposals", reef_study).status() == 401
+    for call in every_call(admin(), path) { expect call.send(stray).status() == 401 }
     expect admin().get(path).status() == 200
   })
 }
@@ -1044,20 +1040,17 @@ test "the database itself refuses to lose the lead or strand a cost" {
 
 test "the admin's token doesn't open an office's proposal, but a token that it hands out does" {
   with_study((office, path) => {
-    calls = every_call(office, path)
+    calls = calls_on_proposal(office, path)
     before = office.get(path)
     expect admin().get("/proposals").int_at("items.size") == 0
-    for (method, route, body) in calls {
-      expect admin().call(method, "{path}{route}", body).status() == 404
-    }
-
+    for call in calls { expect call.send(admin()).status() == 404 }
     expect office.get(path).body == before.body
 
     // The same calls work with the office's new token, so it was only the caller that was refused.
     renewed = replace_token()
-    for (method, route, body) in calls {
-      expect office.call(method, "{path}{route}", body).status() == 401
-      expect renewed.call(method, "{path}{route}", body).status() is 200 | 204
+    for call in calls {
+      expect call.send(office).status() == 401
+      expect call.send(renewed).status() is 200 | 204
     }
   })
 }
@@ -1110,16 +1103,16 @@ type QueryParts = List<QueryPart> where 1 <= it.size <= 4
 test "whatever its route and its query, a write that has one saves nothing" (parts: QueryParts) {
   set_time_limit(10m)
   query = parts.map(part => part.text).join("")
-  with_server(() => {
-    office = add_office("north")
-    for (client, method, route, body) in every_write(office, add_study(office)) {
-      before = test_db.read_rows()
-      expect client.call(method, "{route}?{query}", body).status() == 400
-      expect anonymous().call(method, "{route}?{query}", body).status() == 401
+  with_study((office, path) => {
+    for call in every_call(office, path).filter(call => call.method != "GET") {
+      (client, before) = (call.caller(office), test_db.read_rows())
+      with_query = Call { ..call, path: "{call.path}?{query}" }
+      expect with_query.send(client).status() == 400
+      expect with_query.send(anonymous()).status() == 401
       expect test_db.read_rows() == before
 
       // So it was only the query that was refused.
-      expect is_success(client.call(method, "{route}?", body).status())
+      expect is_success(Call { ..call, path: "{call.path}?" }.send(client).status())
     }
   })
 }
@@ -1156,15 +1149,15 @@ test "no route answers a request whose token was replaced while it was arriving"
   with_server(() => {
     var office = add_office("north")
     path = add_study(office)
-    for (method, route, body) in every_call(office, path) {
+    for call in calls_on_proposal(office, path) {
       (late, renewed) = tasks.all(
-        () => office.with_slow_body(1s).call(method, "{path}{route}", body.pad_end(10)),
+        () => Call { ..call, body: call.body.pad_end(10) }.send(office.with_slow_body(1s)),
         () => after(200ms, replace_token),
       )
 
       office = renewed
       expect late.status() == 401
-      expect office.call(method, "{path}{route}", body).status() is 200 | 204
+      expect call.send(office).status() is 200 | 204
     }
   })
 }
@@ -1173,10 +1166,10 @@ test "once a token has been replaced, no write of its that was held up is saved"
   with_server(() => {
     var office = add_office("north")
     path = add_study(office)
-    for (method, route, body) in every_call(office, path) {
+    for call in calls_on_proposal(office, path) {
       while_locked("lock table proposal in exclusive mode", () => {
         (reply, (renewed, shown)) = tasks.all(
-          () => office.call(method, "{path}{route}", body),
+          () => call.send(office),
           () => after(1s, () => {
             renewed = replace_token()
             (renewed, renewed.get(path).body)
@@ -1226,15 +1219,13 @@ test "whatever holds a write up, it's either answered before its deadline or sav
   set_time_limit(10m)
   with_signed_study((office, path) => {
     lock = any_lock()
-    for at, (client, method, route, body) in every_write(office, path) {
-      // Neither deleting a proposal nor the admin's routes have a deadline.
-      if (method == "DELETE" and route == path) or route.starts_with("/offices") { continue }
-
+    for at, call in every_call(office, path).filter(call => call.purpose.has_deadline) {
       deadline = Clock.now() + 2s
       set_deadline(office, path, deadline)
-      (retrying, before) = (keyed(client, "{at}"), test_db.read_rows())
+      (retrying, before) = (keyed(office, "{at}"), test_db.read_rows())
       while_locked(db.unchecked(lock), 4s, () => {
-        reply = retrying.call(method, route, body.replace("2099-03-02T17:00:00Z", "{deadline}"))
+        body = call.body.replace("2099-03-02T17:00:00Z", "{deadline}")
+        reply = Call { ..call, body }.send(retrying)
         if Clock.now() < deadline {
           expect is_success(reply.status())
           return
@@ -1243,7 +1234,7 @@ test "whatever holds a write up, it's either answered before its deadline or sav
         expect refusal(reply) == "409 past_deadline"
         expect test_db.read_rows() == before
         set_deadline(office, path, Clock.now() + 1h)
-        expect is_success(retrying.call(method, route, body).status())
+        expect is_success(call.send(retrying).status())
       })
     }
   })
@@ -1282,7 +1273,7 @@ test "whichever writes an office has waiting, others are served, and its own are
   with_server(() => {
     (busy, other) = (add_office("north"), add_office("west"))
     paths = List.filled_by(20, _ => add_study(busy))
-    calls = paths.map(path => every_call(busy, path))
+    calls = paths.map(path => calls_on_proposal(busy, path))
     other_path = add_study(other)
 
     expect_served_during(other, other_path, () => {
@@ -1291,11 +1282,7 @@ test "whichever writes an office has waiting, others are served, and its own are
 
     for step in 0..calls[0].size {
       expect_served_during(other, other_path, () => {
-        statuses = tasks.map_index(paths.size, at => {
-          (method, route, body) = calls[at][step]
-          busy.call(method, "{paths[at]}{route}", body).status()
-        })
-
+        statuses = tasks.map_index(paths.size, at => calls[at][step].send(busy).status())
         expect statuses.all(is_success)
       })
     }
@@ -1392,18 +1379,16 @@ test "an office's kept replies stay within its allowance, and past it only keys 
     (office, other) = (add_office("north"), add_office("west"))
     body = wordy_study()
     (wordy, path) = (add_study(office, body), add_study(office))
-    calls = every_call(office, path)
+    calls = calls_on_proposal(office, path)
 
     (method, route, sent) =
       each([("POST", "/proposals", body[..]), ("PUT", "{wordy}/lines/nets"[..], supplies(1)[..])])
     statuses = tasks.map_index(20, at => keyed(office, "{at}").call(method, route, sent).status())
     expect is_success(statuses.sorted()[0]) and 0 < kept_bytes() <= 3 << 20
 
-    for (verb, part, text) in calls {
-      is_write = verb != "GET" and not part.ends_with("preview")
-      expect keyed(office, "new").call(verb, "{path}{part}", text).status()
-        == if is_write { 429 } else { 200 }
-      expect is_success(office.call(verb, "{path}{part}", text).status())
+    for call in calls {
+      expect call.send(keyed(office, "new")).status() == if call.purpose.saves { 429 } else { 200 }
+      expect is_success(call.send(office).status())
     }
 
     expect keyed(other, "new").post("/proposals", reef_study).status() == 201
@@ -1445,34 +1430,31 @@ test "spending the allowance changes no repeat's reply, on any route, and lets n
     office = add_office("north")
     path = add_study(office)
 
-    // Replacing a token ignores its key. Deleting the proposal withholds the replies that show it.
+    // Deleting the proposal withholds the replies that show it.
     is_deleted = each(false, true)
-    var calls = every_write(office, path).filter(((_, method, route, _)) => {
-      not route.ends_with("token")
-        and not route.ends_with("preview")
-        and (is_deleted or (method, route) != ("DELETE", path))
+    var calls = every_call(office, path).filter(call => {
+      call.purpose.keeps_reply and (is_deleted or call.purpose != :delete)
     })
 
     // This one's reply is too large to keep.
-    calls.push((office, "POST", "/proposals", wordy_study(490)))
+    calls.push(Call(:create, "POST", "/proposals", wordy_study(490)))
 
-    expect send_keyed(calls, "first").all(((status, _)) => is_success(status))
-    repeated = send_keyed(calls, "first")
+    expect send_keyed(office, calls, "first").all(((status, _)) => is_success(status))
+    repeated = send_keyed(office, calls, "first")
     expect repeated.last()?.1.contains("already_done") == true
 
     for client in [office, admin()] { spend_allowance(client) }
     before = (test_db.read_rows(), kept_bytes())
-    expect send_keyed(calls, "first") == repeated
-    expect send_keyed(calls, "new").all(((status, _)) => status == 429)
+    expect send_keyed(office, calls, "first") == repeated
+    expect send_keyed(office, calls, "new").all(((status, _)) => status == 429)
     expect (test_db.read_rows(), kept_bytes()) == before
   })
 }
 
 // Sends each call under a key of its own, and returns each reply's status and body.
-fn send_keyed(calls: [(TestClient, Text, Text, Text)], prefix: Str) -> List<(Int, Text)> {
+fn send_keyed(office: TestClient, calls: [Call], prefix: Str) -> List<(Int, Text)> {
   List.filled_by(calls.size, at => {
-    (client, method, route, body) = calls[at]
-    reply = keyed(client, "{prefix}-{at}").call(method, route, body)
+    reply = calls[at].send(keyed(calls[at].caller(office), "{prefix}-{at}"))
     (reply.status(), reply.body)
   })
 }

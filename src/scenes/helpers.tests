@@ -174,40 +174,62 @@ pub fn stored_staff(office: TestClient, path: Str) -> Text {
 
 // ## Every route
 
-// Returns a call to each route under a new reef study's path. They all work, in this order.
-pub fn every_call(office: TestClient, path: Str) -> List<(Text, Text, Text)> {
+// A route that's on a proposal has its id in the path. A new token ignores any idempotency key.
+pub table Purpose | is_on_proposal: Bool | saves: Bool | has_deadline: Bool | keeps_reply: Bool {
+  create          | false                | true        | true               | true
+  list            | false                | false       | false              | false
+  show            | true                 | false       | false              | false
+  preview         | true                 | false       | true               | false
+  change          | true                 | true        | true               | true
+  delete          | true                 | true        | false              | true
+  new_office      | false                | true        | false              | true
+  new_token       | false                | true        | false              | false
+}
+
+pub data Call { purpose: Purpose, method: Text, path: Text, body: Text }
+
+pub fn Call.new(purpose: Purpose, method: Str, path: Str, body: Str = "") -> Call {
+  Call { purpose, method, path, body }
+}
+
+// Returns a client who may make this call.
+pub fn Call.caller(self, office: TestClient) -> TestClient {
+  if @purpose is :new_office | :new_token { admin() } else { office }
+}
+
+pub fn Call.send(self, client: TestClient) -> Reply { client.call(@method, @path, @body) }
+
+// Returns a call to each route that needs a token, given the first office and a new reef study's
+// path. They all work, in this order.
+pub fn every_call(office: TestClient, path: Str) -> List<Call> {
   _ = office.put("{path}/staff/ed", `{"name":"Ed","institution":"north"}`)
+  east = `{"name":"East","overhead":{"rate_percent":10}}`
   [
-    ("GET", "", ""),
-    ("POST", "/letters", office.get(path).json_at("letters.unsigned.0")),
-    ("PATCH", "", `{"title":"Lagoon study"}`),
-    ("PUT", "/lead-investigator", `{"person":"ben"}`),
-    ("PUT", "/institutions/east", `{"name":"East","overhead":{"rate_percent":10}}`),
-    ("PUT", "/staff/flo", `{"name":"Flo","institution":"north"}`),
-    ("DELETE", "/staff/ed", ""),
-    ("PUT", "/lines/nets", supplies(1)),
-    ("DELETE", "/lines/boat", ""),
-    ("POST", "/withdrawal/preview", south_drops_out),
-    ("POST", "/withdrawal", south_drops_out),
-    ("POST", "/lead-change/preview", ada_moves_west),
-    ("POST", "/lead-change", ada_moves_west),
-    ("POST", "/revision/preview", revision([to_north])),
-    ("POST", "/revision", revision([to_north])),
-    ("DELETE", "", ""),
+    Call(:create, "POST", "/proposals", reef_study),
+    Call(:list, "GET", "/proposals"),
+    Call(:show, "GET", path),
+    Call(:change, "POST", "{path}/letters", office.get(path).json_at("letters.unsigned.0")),
+    Call(:change, "PATCH", path, `{"title":"Lagoon study"}`),
+    Call(:change, "PUT", "{path}/lead-investigator", `{"person":"ben"}`),
+    Call(:change, "PUT", "{path}/institutions/east", east),
+    Call(:change, "PUT", "{path}/staff/flo", `{"name":"Flo","institution":"north"}`),
+    Call(:change, "DELETE", "{path}/staff/ed"),
+    Call(:change, "PUT", "{path}/lines/nets", supplies(1)),
+    Call(:change, "DELETE", "{path}/lines/boat"),
+    Call(:preview, "POST", "{path}/withdrawal/preview", south_drops_out),
+    Call(:change, "POST", "{path}/withdrawal", south_drops_out),
+    Call(:preview, "POST", "{path}/lead-change/preview", ada_moves_west),
+    Call(:change, "POST", "{path}/lead-change", ada_moves_west),
+    Call(:preview, "POST", "{path}/revision/preview", revision([to_north])),
+    Call(:change, "POST", "{path}/revision", revision([to_north])),
+    Call(:delete, "DELETE", path),
+    Call(:new_office, "POST", "/offices", `{"name":"west"}`),
+    Call(:new_token, "POST", "/offices/2/token"),
   ]
 }
 
-// Returns a call to every route that isn't a GET, by a client who may make it. They all work, in
-// this order.
-pub fn every_write(office: TestClient, path: Str) -> List<(TestClient, Text, Text, Text)> {
-  var calls: List<(TestClient, Text, Text, Text)> = [(office, "POST", "/proposals", reef_study)]
-  for (method, route, body) in every_call(office, path) {
-    if method != "GET" { calls.push((office, method, "{path}{route}", body)) }
-  }
-
-  calls.push((admin(), "POST", "/offices", `{"name":"west"}`))
-  calls.push((admin(), "POST", "/offices/2/token", ""))
-  calls
+pub fn calls_on_proposal(office: TestClient, path: Str) -> List<Call> {
+  every_call(office, path).filter(call => call.purpose.is_on_proposal)
 }
 
 // ## Waiting
