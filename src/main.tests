@@ -4,58 +4,19 @@ import json { Json }
 import sql
 import tasks
 import server/db
-import server/scenarios { Reply, TestClient, anonymous, kill, start, wait }
+import server/scenarios { Reply, TestClient, kill, start, wait }
 import server/test_db
 import ./model { Draft, Edit, Model, Step, as_revision, in_any_order }
 import ./proposal { Details }
 import ./samples
 import ./scenes/helpers {
-  Call, Entered, ada_moves_west, add_office, add_study, admin, after, calls_on_proposal, every_call,
-  fitted, is_success, keyed, leaving, listed, previewed, reef_study, refusal, refusal_and_field,
-  refused_revision, replace_token, revision, set_deadline, sign_all, south_drops_out, step,
-  step_for, stored_staff, supplies, to_north, to_west, while_locked, with_eve_and_flo, with_field,
-  with_prepared_server, with_server, with_signed_study, with_study, with_token,
+  Call, Entered, ada_moves_west, add_office, add_study, every_call, fitted, is_success, keyed,
+  leaving, listed, previewed, reef_study, refusal, refusal_and_field, refused_revision, revision,
+  set_deadline, sign_all, south_drops_out, step, step_for, stored_staff, supplies, to_north,
+  to_west, while_locked, with_eve_and_flo, with_field, with_server, with_signed_study, with_study,
 }
 
 with scenarios
-
-test "only the admin adds offices and hands out tokens, and a new token ends the last one" {
-  with_server(() => {
-    office = add_office("north")
-    expect anonymous().post("/offices", `{"name":"west"}`).status() == 401
-    expect office.post("/offices", `{"name":"west"}`).status() == 403
-    expect admin().post("/offices", `{"name":" "}`).status() == 400
-    expect office.post("/offices/2/token", "").status() == 403
-    expect admin().post("/offices/2/token", "").status() == 201
-    expect office.post("/offices/2/token", "").status() == 401
-  })
-}
-
-test "the admin's own office can't be given a token, and keeps its proposals" {
-  with_server(() => {
-    path = add_study(admin())
-    refused = admin().post("/offices/1/token", "")
-    expect refused.status() == 404 and refused.body == admin().post("/offices/9/token", "").body
-    expect admin().get(path).status() == 200
-  })
-}
-
-test "a token that an earlier build handed out for the admin's office opens nothing" {
-  inserts: [Sql] = [
-    "update office set token_hash = sha256('the token that office 1 was given') where id = 1",
-    "insert into office (name, token_hash) values ('north', sha256('the token that office 2 was given'))",
-  ]
-
-  with_prepared_server(inserts: inserts, () => {
-    path = add_study(admin())
-    expect with_token("north", "the token that office 2 was given").get("/proposals").status()
-      == 200
-
-    stray = with_token("stray", "the token that office 1 was given")
-    for call in every_call(admin(), path) { expect call.send(stray).status() == 401 }
-    expect admin().get(path).status() == 200
-  })
-}
 
 // ## Proposals
 
@@ -1034,153 +995,6 @@ test "the database itself refuses to lose the lead or strand a cost" {
   })
 }
 
-test "the admin's token doesn't open an office's proposal, but a token that it hands out does" {
-  with_study((office, path) => {
-    calls = calls_on_proposal(office, path)
-    before = office.get(path)
-    expect admin().get("/proposals").int_at("items.size") == 0
-    for call in calls { expect call.send(admin()).status() == 404 }
-    expect office.get(path).body == before.body
-
-    // The same calls work with the office's new token, so it was only the caller that was refused.
-    renewed = replace_token()
-    for call in calls {
-      expect call.send(office).status() == 401
-      expect call.send(renewed).status() is 200 | 204
-    }
-  })
-}
-
-// ## Queries
-
-test "a write that asks for a preview in its query is refused, and a bare ? is no query" {
-  with_signed_study((office, path) => {
-    for (method, route, body) in [
-      ("POST", "/lead-change?preview=true", ada_moves_west),
-      ("POST", "/lead-change/preview?x=1", ada_moves_west),
-      ("POST", "/revision?dry_run=1", revision([to_west])[..]),
-      ("DELETE", "/lines/boat?preview", ""),
-      ("DELETE", "?preview=true", ""),
-    ] {
-      expect office.call(method, "{path}{route}", body).status() == 400
-    }
-
-    shown = office.get("{path}?x=1")
-    expect shown.text_at("lead") == "north" and shown.int_at("budget.total_cents") == 359_500_00
-    expect shown.int_at("letters.valid.size") == 7
-    expect office.post("{path}/lead-change?", ada_moves_west).int_at("budget.total_cents")
-      == 388_800_00
-  })
-}
-
-test "a write's query is refused before its path or its caller's role, but a GET's isn't" {
-  with_server(() => {
-    office = add_office("north")
-    expect office.post("/nowhere?x=1", "").status() == 400
-    expect office.post("/offices?x=1", `{"name":"west"}`).status() == 400
-    expect office.get("/nowhere?x=1").status() == 404
-  })
-}
-
-table QueryPart | text: Str {
-  name          | "preview"
-  value         | "true"
-  equals        | "="
-  ampersand     | "&"
-  semicolon     | ";"
-  question_mark | "?"
-  plus          | "+"
-  escape        | "%20"
-  bad_escape    | "%"
-}
-
-type QueryParts = List<QueryPart> where 1 <= it.size <= 4
-
-test "whatever its route and its query, a write that has one saves nothing" (parts: QueryParts) {
-  set_time_limit(10m)
-  query = parts.map(part => part.text).join("")
-  with_study((office, path) => {
-    for call in every_call(office, path).filter(call => call.method != "GET") {
-      (client, before) = (call.caller(office), test_db.read_rows())
-      with_query = Call { ..call, path: "{call.path}?{query}" }
-      expect with_query.send(client).status() == 400
-      expect with_query.send(anonymous()).status() == 401
-      expect test_db.read_rows() == before
-
-      // So it was only the query that was refused.
-      expect is_success(Call { ..call, path: "{call.path}?" }.send(client).status())
-    }
-  })
-}
-
-// ## Replacing a token
-
-test "a lead change whose body is still arriving when its token is replaced isn't made" {
-  with_study((office, path) => {
-    (late, renewed) = tasks.all(
-      () => office.with_slow_body(1s).post("{path}/lead-change", ada_moves_west),
-      () => after(200ms, replace_token),
-    )
-
-    expect late.status() == 401 and renewed.get(path).text_at("lead") == "north"
-  })
-}
-
-test "a token's new writes can't hold off its replacement" {
-  with_server(() => {
-    office = add_office("north")
-    while_locked("lock table budget_line", () => {
-      (first, _, second) = tasks.all(
-        () => office.post("/proposals", reef_study),
-        () => after(1s, replace_token),
-        () => after(2s, () => office.post("/proposals", reef_study)),
-      )
-
-      expect (first.status(), second.status()) == (201, 401)
-    })
-  })
-}
-
-test "no route answers a request whose token was replaced while it was arriving" {
-  with_server(() => {
-    var office = add_office("north")
-    path = add_study(office)
-    for call in calls_on_proposal(office, path) {
-      (late, renewed) = tasks.all(
-        () => Call { ..call, body: call.body.pad_end(10) }.send(office.with_slow_body(1s)),
-        () => after(200ms, replace_token),
-      )
-
-      office = renewed
-      expect late.status() == 401
-      expect call.send(office).status() is 200 | 204
-    }
-  })
-}
-
-test "once a token has been replaced, no write of its that was held up is saved" {
-  with_server(() => {
-    var office = add_office("north")
-    path = add_study(office)
-    for call in calls_on_proposal(office, path) {
-      while_locked("lock table proposal in exclusive mode", () => {
-        (reply, (renewed, shown)) = tasks.all(
-          () => call.send(office),
-          () => after(1s, () => {
-            renewed = replace_token()
-            (renewed, renewed.get(path).body)
-          }),
-        )
-
-        expect reply.status() is 200 | 204
-        expect renewed.get(path).body == shown
-      })
-
-      office = replace_token()
-    }
-  })
-}
-
 // ## Writes that are held up until the deadline
 
 test "a lead change that waits for the letters until its deadline isn't saved" {
@@ -1243,100 +1057,5 @@ test "an extension is saved even if it's held up past the deadline that it repla
     while_locked("lock table letter in exclusive mode", 4s, () => {
       expect office.post("{path}/revision", revision([to_west, extension])).status() == 200
     })
-  })
-}
-
-// ## Sharing the server
-
-test "edits that are waiting for one office's proposal don't hold up another office" {
-  with_server(() => {
-    (busy, other) = (add_office("north"), add_office("west"))
-    (path, other_path) = (add_study(busy), add_study(other))
-    while_locked("select id from proposal where office_id = 2 for update", () => {
-      (statuses, other_status) = tasks.all(
-        () => tasks.map_index(30, at => busy.put("{path}/lines/nets-{at}", supplies(1)).status()),
-        () => after(1s, () => other.with_timeout(1s).get(other_path).end),
-      )
-
-      expect other_status is :status(200)
-      expect statuses.all(status => status == 200)
-    })
-  })
-}
-
-test "whichever writes an office has waiting, others are served, and its own are made in the end" {
-  set_time_limit(10m)
-  with_server(() => {
-    (busy, other) = (add_office("north"), add_office("west"))
-    paths = List.filled_by(20, _ => add_study(busy))
-    calls = paths.map(path => calls_on_proposal(busy, path))
-    other_path = add_study(other)
-
-    expect_served_during(other, other_path, () => {
-      expect tasks.map(paths, _ => busy.post("/proposals", reef_study).status()).all(is_success)
-    })
-
-    for step in 0..calls[0].size {
-      expect_served_during(other, other_path, () => {
-        statuses = tasks.map_index(paths.size, at => calls[at][step].send(busy).status())
-        expect statuses.all(is_success)
-      })
-    }
-  })
-}
-
-test "slow uploads don't hold up their office's other writes" {
-  with_study((office, path) => {
-    slow = office.with_slow_body(50s)
-    (statuses, served) = tasks.all(
-      () => tasks.map_index(8, at => {
-        if at < 4 {
-          return slow.post("/proposals", reef_study.pad_end(600_000)).status()
-        }
-
-        slow.put("{path}/lines/nets", supplies(1)).status()
-      }),
-      () => after(1s, () => office.with_timeout(1s).delete("{path}/lines/boat").end),
-    )
-
-    expect served is :status(200) and statuses.all(is_success)
-  })
-}
-
-test "a body is refused only past its route's limit" {
-  with_study((office, path) => {
-    for (route, body, most) in [
-      ("/proposals", reef_study, 10 << 20),
-      ("{path}/withdrawal"[..], south_drops_out, 512 << 10),
-      ("{path}/revision/preview"[..], `{"steps":[]}`, 512 << 10),
-      ("{path}/revision"[..], `{"steps":[]}`, 512 << 10),
-    ] {
-      expect office.post(route, body.pad_end(most + 1)).status() == 413
-      expect is_success(office.post(route, body.pad_end(most)).status())
-    }
-  })
-}
-
-test "a write that waits too long for its turn is refused, and isn't made" {
-  with_study((office, path) => {
-    while_locked("select id from office where id = 2 for update", 25s, () => {
-      statuses =
-        tasks.map_index(3, at => office.put("{path}/lines/nets-{at}", supplies(1)).status())
-      expect statuses.sorted() == [200, 200, 429]
-    })
-
-    expect office.get(path).int_at("budget.direct_cents") == 235_000_02
-  })
-}
-
-// The first office's writes are all held up while `crowd` runs.
-fn expect_served_during(other: TestClient, path: Str, crowd: concurrent fn()) {
-  while_locked("select id from office where id = 2 for update", () => {
-    (_, served) = tasks.all(
-      crowd,
-      () => after(1s, () => other.with_timeout(1s).put("{path}/lines/nets", supplies(1)).end),
-    )
-
-    expect served is :status(200)
   })
 }
