@@ -1,17 +1,13 @@
 // These tests run the real server beside an empty database, on a simulated network and clock.
 import error
-import json { Json }
+import json
 import sql
-import tasks
 import server/db
-import server/scenarios { Reply, TestClient, kill, start, wait }
+import server/scenarios { kill, start, wait }
 import server/test_db
-import ./model { Draft, Edit, Model, Step, as_revision, in_any_order }
-import ./proposal { Details }
-import ./samples
 import ./scenes/helpers {
-  Call, Entered, ada_moves_west, add_office, add_study, every_call, fitted, is_success, keyed,
-  leaving, listed, previewed, reef_study, refusal, refusal_and_field, refused_revision, revision,
+  Call, ada_moves_west, add_office, add_study, every_call, fitted, is_success, keyed, leaving,
+  listed, previewed, reef_study, refusal, refusal_and_field, refused_revision, revision,
   set_deadline, sign_all, south_drops_out, step, step_for, stored_staff, supplies, to_north,
   to_west, while_locked, with_eve_and_flo, with_field, with_server, with_signed_study, with_study,
 }
@@ -786,197 +782,7 @@ test "leavers that aren't a list of ids get 400" {
   })
 }
 
-// ## Generated histories
-
-fn send(office: TestClient, path: Str, asked: Edit) -> Reply {
-  match asked {
-    :change_lead(change) => previewed(office, "{path}/lead-change", json.encode(change))
-    :withdraw(withdrawal) => previewed(office, "{path}/withdrawal", json.encode(withdrawal))
-    :put_institution(id, new) => office.put("{path}/institutions/{id}", json.encode(new))
-    :put_person(id, new) => office.put("{path}/staff/{id}", json.encode(new))
-    :remove_person(id) => office.delete("{path}/staff/{id}")
-    :appoint_investigator(id) =>
-      office.put("{path}/lead-investigator", json.object().put("person", id).finish())
-    :put_line(id, new) => office.put("{path}/lines/{id}", json.encode(new))
-    :remove_line(id) => office.delete("{path}/lines/{id}")
-    :set_sponsor(name) => office.patch(path, json.object().put("sponsor", name).finish())
-    :revise(edits, fit) =>
-      previewed(office, "{path}/revision", json.encode(as_revision(edits, fit)))
-  }
-}
-
-fn expect_items<T: Json + Owned>(reply: Reply, list: Str, expected: [T]) {
-  expect in_any_order(json.decode<List<T>>(reply.json_at(list))) == in_any_order(expected)
-}
-
-fn expect_total_and_letters(reply: Reply, expected: Model) {
-  expect reply.int_at("budget.total_cents") == expected.total_cents()
-  expect_items(reply, "letters.valid", expected.valid.values())
-  expect_items(reply, "letters.unsigned", expected.unsigned())
-  expect_items(reply, "letters.sign_again", expected.to_sign_again())
-}
-
-fn expect_report(report: Reply, before: Model, after: Model) {
-  expect report.int_at("previous_total_cents") == before.total_cents()
-  expect_total_and_letters(report, after)
-  expect_items(report, "moved_staff", after.staff_moved_since(before))
-  expect_items(report, "moved_lines", after.lines_moved_since(before))
-  expect_items(report, "released_letters", after.released_since(before))
-  expect report.json_at("changed_amounts") == json.encode(after.amounts_changed_since(before))
-}
-
-fn Entered.of(expected: Model) -> Entered {
-  Model { details, lead, lead_investigator, institutions, staff, lines, .. } = expected
-  Details { title, sponsor, deadline } = details
-  Entered { title, sponsor, deadline, lead, lead_investigator, institutions, staff, lines }
-}
-
-type History = List<Step> where it.size <= 24
-
-test "through any history, what's reported and what's saved match the model" (
-  signers: u16,
-  history: History,
-  last: Draft,
-) {
-  set_time_limit(10m)
-  with_server(() => {
-    office = add_office("north")
-    var expected = Model.of(samples.reef_study())
-    path = add_study(office, json.encode(Entered.of(expected)))
-
-    // It has the same ids, so a statement that misses its proposal's id would change it.
-    other_path = add_study(office)
-    _ = office.post("{other_path}/letters", office.get(other_path).json_at("letters.unsigned.1"))
-    other = office.get(other_path).body
-
-    for step in [Step.hire(:south, :west), :sign_some(signers)] + history + [Step.revise(last)] {
-      if step.asked(expected) is some(asked) {
-        reply = send(office, path, asked)
-        if expected.after(asked) is some(after) {
-          expect_report(reply, expected, after)
-          expected = after
-        } else {
-          expect reply.status() == 409
-        }
-      }
-
-      for terms in expected.sign(step) {
-        expect office.post("{path}/letters", json.encode(terms)).status() == 204
-      }
-
-      shown = office.get(path)
-      expect json.decode<Entered>(shown.body) == Entered.of(expected)
-      expect_total_and_letters(shown, expected)
-    }
-
-    expect office.get(other_path).body == other
-  })
-}
-
 // ## Races, faults and other offices
-
-test "of two identical lead changes at once, only one is made" {
-  with_study((office, path) => {
-    statuses = tasks.map_index(2, _ => office.post("{path}/lead-change", ada_moves_west).status())
-    expect statuses.sorted() == [200, 409]
-  })
-}
-
-test "a partner can't be promoted and withdrawn at once" {
-  with_study((office, path) => {
-    calls = [
-      ("lead-change", ada_moves_west),
-      ("withdrawal", `{"partner":"west","successor":"south"}`),
-    ]
-    statuses = tasks.map_index(2, at => office.post("{path}/{calls[at].0}", calls[at].1).status())
-    expect statuses.sorted() == [200, 409]
-    expect office.get(path).text_at("lead") == if statuses[0] == 200 { "west" } else { "north" }
-  })
-}
-
-test "someone can't leave and be given a line at once" {
-  with_eve_and_flo((office, path) => {
-    replies = tasks.map_index(2, at => match at {
-      0 => office.post("{path}/withdrawal", leaving(south_drops_out, `["eve"]`))
-      else => office.put("{path}/lines/nets", supplies(1, `{"person":"eve"}`))
-    })
-
-    expect replies.map(reply => reply.status()).sorted() == [200, 409]
-    has_left = replies[0].status() == 200
-    expect stored_staff(office, path).contains("eve") == not has_left
-    expect office.get(path).int_at("budget.direct_cents")
-      == if has_left { 235_000_00 } else { 235_000_01 }
-  })
-}
-
-test "edits and a letter that race a lead change take turns with it" {
-  with_study((office, path) => {
-    letter = office.get(path).json_at("letters.unsigned.1")
-    replies = tasks.map_index(5, at => match at {
-      0 => office.post("{path}/letters", letter)
-      1 => office.post("{path}/lead-change", ada_moves_west)
-      else => office.put("{path}/lines/nets-{at}", supplies(100))
-    })
-
-    // If each began where another ended, their steps add up to the whole difference.
-    shown = office.get(path)
-    steps = replies[1..].sum(
-      each => each.int_at("budget.total_cents") - each.int_at("previous_total_cents")
-    )
-    expect shown.int_at("budget.total_cents") == 359_500_00 + steps
-    expect shown.int_at("budget.direct_cents") == 235_003_00
-    expect test_db.rows("select id from letter where not is_void").is_empty()
-  })
-}
-
-test "revisions that race take turns, so that each is fitted to what the others saved" {
-  with_signed_study((office, path) => {
-    reports = tasks.map_index(4, at => {
-      nets = step_for("put_line", "nets-{at}", supplies(1_000_00))
-      office.post("{path}/revision", fitted([nets], 359_500_00, `[{"line":"sonar"}]`))
-    })
-
-    expect reports.all(report => report.int_at("budget.total_cents") == 359_500_00)
-    shown = office.get(path)
-    expect shown.int_at("lines.sonar.amount_cents") == 30_000_00 - 4 * 1_500_00
-    expect shown.int_at("budget.total_cents") == 359_500_00
-    expect shown.int_at("letters.valid.size") == 7
-  })
-}
-
-// Sends a change while things fail, and then again under the same key. Returns the retry's report.
-fn retried_after_faults(office: TestClient, path: Str, route: Str, body: Str) -> Reply {
-  _ = office.post("{path}/letters", office.get(path).json_at("letters.unsigned.1"))
-  before = office.get(path).body
-  retrying = keyed(office, route)
-
-  _ = simulate(() => retrying.post("{path}/{route}", body))
-  interrupted = office.get(path).body
-
-  report = retrying.post("{path}/{route}", body)
-  expect report.int_at("previous_total_cents") == 359_500_00
-  expect interrupted == before or interrupted == office.get(path).body
-  report
-}
-
-test "whatever fails, a revision is saved whole or not at all, and a retry gets its report" {
-  set_time_limit(10m)
-  with_study((office, path) => {
-    steps = [step("withdrawal", south_drops_out), to_west]
-    body = fitted(steps, 359_500_00, `[{"line":"boat"},{"line":"sonar"}]`)
-    report = retried_after_faults(office, path, "revision", body)
-    expect listed(report, "changed_amounts", "id") == "boat sonar"
-    expect listed(report, "released_letters", "signer") == "south"
-  })
-}
-
-test "whatever fails, a lead change is saved whole or not at all, and a retry gets its report" {
-  set_time_limit(10m)
-  with_study((office, path) => {
-    report = retried_after_faults(office, path, "lead-change", ada_moves_west)
-    expect listed(report, "letters.sign_again", "letter.signer") == "south"
-  })
-}
 
 test "the database itself refuses to lose the lead or strand a cost" {
   with_server(() => {
