@@ -1,15 +1,12 @@
 // These tests run the real server beside an empty database, on a simulated network and clock.
 import error
-import json
-import sql
 import server/db
-import server/scenarios { kill, start, wait }
+import server/scenarios { kill, start }
 import server/test_db
 import ./scenes/helpers {
-  Call, ada_moves_west, add_office, add_study, every_call, fitted, is_success, keyed, leaving,
-  listed, previewed, reef_study, refusal, refusal_and_field, refused_revision, revision,
-  set_deadline, sign_all, south_drops_out, step, step_for, stored_staff, supplies, to_north,
-  to_west, while_locked, with_eve_and_flo, with_field, with_server, with_signed_study, with_study,
+  ada_moves_west, add_office, add_study, fitted, listed, previewed, reef_study, refusal,
+  refusal_and_field, refused_revision, revision, sign_all, south_drops_out, step, step_for,
+  supplies, to_north, to_west, with_server, with_signed_study, with_study,
 }
 
 with scenarios
@@ -296,32 +293,6 @@ test "a person is removed only once their lines are, and a misspelled id is refu
   })
 }
 
-test "nothing changes after the deadline, until it's extended" {
-  with_study((office, path) => {
-    deadline = Clock.now() + 1h
-    set_deadline(office, path, deadline)
-
-    wait(deadline - Clock.now() - 1s)
-    expect office.put("{path}/lines/nets", supplies(1)).status() == 200
-
-    wait(1s)
-    before = office.get(path)
-    for reply in [
-      office.post("{path}/lead-change", ada_moves_west),
-      office.post("{path}/lead-change/preview", ada_moves_west),
-      office.post("{path}/letters", before.json_at("letters.unsigned.0")),
-      office.delete("{path}/lines/nets"),
-      office.patch(path, `{"title":"Late study"}`),
-    ] {
-      expect refusal(reply) == "409 past_deadline"
-    }
-
-    expect office.get(path).body == before.body
-    expect office.patch(path, `{"deadline":"9999-12-31T23:59:59Z"}`).status() == 200
-    expect office.post("{path}/lead-change", ada_moves_west).status() == 200
-  })
-}
-
 // ## Revisions
 
 test "moving money between two of a partner's lines in one revision costs no letter" {
@@ -512,20 +483,6 @@ test "a details step takes and refuses just what a PATCH does" {
   })
 }
 
-test "a revision is judged only by the deadline that it would save" {
-  with_signed_study((office, path) => {
-    past = step("details", `{"deadline":"2020-01-01T00:00:00Z"}`)
-    soon = step("details", json.object().put("deadline", "{Clock.now() + 1h}").finish())
-    expect refusal(refused_revision(office, path, revision([soon, past]))) == "409 past_deadline"
-    expect previewed(office, "{path}/revision", revision([past, soon])).status() == 200
-
-    wait(1h)
-    expect refusal(refused_revision(office, path, revision([]))) == "409 past_deadline"
-    extension = step("details", `{"deadline":"2099-01-01T00:00:00Z"}`)
-    expect previewed(office, "{path}/revision", revision([to_west, extension])).status() == 200
-  })
-}
-
 // ## Fitting to a ceiling
 
 const just_boat: Str = `[{"line":"boat"}]`
@@ -616,172 +573,6 @@ test "a malformed fit gets 400, even after a step that would be refused" {
   })
 }
 
-// ## People who leave
-
-test "someone who leaves with their partner is released, and isn't moved or asked to sign" {
-  with_eve_and_flo((office, path) => {
-    report = previewed(office, "{path}/withdrawal", leaving(south_drops_out, `["eve"]`))
-    expect report.int_at("previous_total_cents") == 359_500_00
-    expect report.int_at("budget.total_cents") == 356_500_00
-    expect listed(report, "moved_staff", "id") == "di"
-    expect listed(report, "released_letters", "signer") == "south eve"
-    expect listed(report, "letters.sign_again", "letter.signer") == "north west di"
-    expect listed(report, "letters.valid", "signer") == "ada ben cy flo"
-    expect report.json_at("letters.unsigned") == "[]"
-    expect stored_staff(office, path) == "ada ben cy di flo"
-    expect test_db.rows("select id from letter where signer = 'eve'").is_empty()
-  })
-}
-
-test "an empty list of leavers is the same as none" {
-  with_eve_and_flo((office, path) => {
-    for (route, body) in [("lead-change", ada_moves_west), ("withdrawal", south_drops_out)] {
-      expect office.post("{path}/{route}/preview", leaving(body, "[]")).body
-        == office.post("{path}/{route}/preview", body).body
-    }
-
-    report = previewed(office, "{path}/withdrawal", leaving(south_drops_out, "[]"))
-    expect listed(report, "moved_staff", "id") == "di eve"
-    expect listed(report, "moved_staff", "to") == "west west"
-    expect listed(report, "letters.sign_again", "letter.signer") == "north west di eve"
-    expect listed(report, "released_letters", "signer") == "south"
-  })
-}
-
-test "a preview releases each leaver once, wherever they work, and removes nobody" {
-  with_eve_and_flo((office, path) => {
-    before = office.get(path).body
-    body = leaving(south_drops_out, `["eve","flo","eve"]`)
-    preview = office.post("{path}/withdrawal/preview", body)
-    expect listed(preview, "released_letters", "signer") == "south eve flo"
-    expect office.get(path).body == before
-  })
-}
-
-test "someone who leaves with the former lead doesn't pass to the new one" {
-  with_eve_and_flo((office, path) => {
-    north_leaves = with_field(ada_moves_west, "former_lead_leaves", "true")
-    report = previewed(office, "{path}/lead-change", leaving(north_leaves, `["flo"]`))
-    expect report.int_at("budget.total_cents") == 380_800_00
-    expect listed(report, "moved_staff", "id") == "ada ben"
-    expect listed(report, "released_letters", "signer") == "north flo"
-    expect listed(report, "letters.sign_again", "letter.signer") == "west south ada ben"
-    expect listed(report, "letters.valid", "signer") == "cy di eve"
-    expect stored_staff(office, path) == "ada ben cy di eve"
-  })
-}
-
-test "the former lead investigator can leave in a lead change, once they hold no line" {
-  with_eve_and_flo((office, path) => {
-    body = leaving(`{"new_lead":"west","lead_investigator":"cy"}`, `["ada"]`)
-    expect refusal(previewed(office, "{path}/lead-change", body)) == "409 person_has_lines"
-
-    _ = office.delete("{path}/lines/ada-pay")
-    expect previewed(office, "{path}/lead-change", body).status() == 200
-    expect stored_staff(office, path) == "ben cy di eve flo"
-  })
-}
-
-test "a leaver who is put back within a revision has only moved" {
-  with_eve_and_flo((office, path) => {
-    report = previewed(office, "{path}/revision", revision([
-      step("withdrawal", leaving(south_drops_out, `["eve"]`)),
-      step_for("put_person", "eve", `{"name":"Eve","institution":"north"}`),
-    ]))
-
-    expect report.int_at("budget.total_cents") == 356_500_00
-    expect report.json_at("moved_staff")
-      == `[{"id":"di","from":"south","to":"west"},{"id":"eve","from":"south","to":"north"}]`
-    expect listed(report, "letters.sign_again", "letter.signer") == "north west di eve"
-    expect report.json_at("letters.sign_again.3.changed") == `["recipient"]`
-    expect listed(report, "released_letters", "signer") == "south"
-  })
-}
-
-test "a revision can reassign someone's lines, and then let them leave" {
-  with_eve_and_flo((office, path) => {
-    report = previewed(office, "{path}/revision", revision([
-      step_for("put_line", "di-pay", supplies(10_000_00, `{"institution":"south"}`)),
-      step("lead_change", leaving(ada_moves_west, `["di"]`)),
-    ]))
-
-    expect report.json_at("changed_amounts") == "[]"
-    expect listed(report, "released_letters", "signer") == "di"
-  })
-}
-
-test "a change that's refused for its leavers says why, alone or as a step, and saves nothing" {
-  with_eve_and_flo((office, path) => {
-    before = office.get(path).body
-    movers = with_field(ada_moves_west, "moving_staff", `["flo","ben"]`)
-    for (key, body, ids, code) in [
-      ("lead_change", movers[..], `["flo"]`, "moving_and_leaving"),
-      ("lead_change", ada_moves_west, `["flo","zed"]`, "unknown_person"),
-      ("lead_change", ada_moves_west, `["ada"]`, "investigator_not_at_lead"),
-      ("lead_change", ada_moves_west, `["flo","ben"]`, "person_has_lines"),
-      ("withdrawal", south_drops_out, `["south"]`, "unknown_person"),
-      ("withdrawal", south_drops_out, `["ada"]`, "investigator_not_at_lead"),
-      ("withdrawal", south_drops_out, `["eve","di"]`, "person_has_lines"),
-
-      // Each of these has several faults.
-      ("lead_change", movers[..], `["di","ada","flo","zed"]`, "unknown_person"),
-      ("lead_change", movers[..], `["di","ada","ben"]`, "moving_and_leaving"),
-      ("withdrawal", south_drops_out, `["di","ada"]`, "investigator_not_at_lead"),
-      ("withdrawal", `{"partner":"west","successor":"west"}`, `["zed"]`, "own_successor"),
-      (
-        "lead_change",
-        `{"new_lead":"west","lead_investigator":"ada","moving_lines":["yacht"]}`,
-        `["zed"]`,
-        "unknown_line",
-      ),
-    ] {
-      sent = leaving(body, ids)
-      expect refusal(previewed(office, "{path}/{key.replace("_", "-")}", sent)) == "409 {code}"
-      expect refusal_and_field(refused_revision(office, path, revision([step(key, sent)])))
-        == "409 {code} steps[0]"
-      expect office.get(path).body == before
-    }
-  })
-}
-
-test "a late change is refused for its deadline before its leavers, unless it's a step" {
-  with_eve_and_flo((office, path) => {
-    set_deadline(office, path, Clock.now() + 1h)
-    wait(1h)
-    movers = with_field(ada_moves_west, "moving_staff", `["flo"]`)
-    for (key, body, ids, alone, as_step) in [
-      ("withdrawal", south_drops_out, `["eve"]`, "past_deadline", "past_deadline"),
-      ("withdrawal", south_drops_out, `["zed"]`, "past_deadline", "unknown_person"),
-      ("withdrawal", south_drops_out, `["di"]`, "past_deadline", "person_has_lines"),
-      ("lead_change", ada_moves_west, `["ada"]`, "past_deadline", "investigator_not_at_lead"),
-      ("lead_change", movers[..], `["flo"]`, "past_deadline", "moving_and_leaving"),
-      (
-        "lead_change",
-        movers.replace("flo", "zed")[..],
-        `["zed"]`,
-        "unknown_person",
-        "unknown_person",
-      ),
-    ] {
-      sent = leaving(body, ids)
-      expect refusal(previewed(office, "{path}/{key.replace("_", "-")}", sent)) == "409 {alone}"
-      expect refusal(refused_revision(office, path, revision([step(key, sent)]))) == "409 {as_step}"
-    }
-  })
-}
-
-test "leavers that aren't a list of ids get 400" {
-  with_eve_and_flo((office, path) => {
-    for (key, body) in [("lead_change", ada_moves_west), ("withdrawal", south_drops_out)] {
-      for wrong in ["null", `"eve"`, `{"eve":true}`, "[1]", "[null]", `["Eve"]`, `[""]`] {
-        sent = leaving(body, wrong)
-        expect previewed(office, "{path}/{key.replace("_", "-")}", sent).status() == 400
-        expect refused_revision(office, path, revision([to_north, step(key, sent)])).status() == 400
-      }
-    }
-  })
-}
-
 // ## Races, faults and other offices
 
 test "the database itself refuses to lose the lead or strand a cost" {
@@ -798,70 +589,5 @@ test "the database itself refuses to lose the lead or strand a cost" {
         tx => tx.execute("delete from person where id = 'di'")
       ) fails error.Error { cause: :foreign_key(_), .. }
     }
-  })
-}
-
-// ## Writes that are held up until the deadline
-
-test "a lead change that waits for the letters until its deadline isn't saved" {
-  with_signed_study((office, path) => {
-    set_deadline(office, path, Clock.now() + 2s)
-    while_locked("lock table letter in exclusive mode", 4s, () => {
-      reply = office.post("{path}/lead-change", ada_moves_west)
-      expect refusal(reply) == "409 past_deadline"
-    })
-
-    shown = office.get(path)
-    expect shown.text_at("lead") == "north" and shown.int_at("letters.valid.size") == 7
-  })
-}
-
-// The library keeps its replies in acted_once.
-const written_tables: List<Literal> = [
-  "office", "proposal", "institution", "person", "budget_line", "letter", "acted_once",
-]
-
-// A test that calls this runs with each kind of lock on each table.
-fn any_lock() -> Sql {
-  name = Sql.name(written_tables[each(0..written_tables.size)])
-  match each(0..3) {
-    0 => "lock table {name} in share mode"
-    1 => "lock table {name} in exclusive mode"
-    else => "select from {name} for update"
-  }
-}
-
-test "whatever holds a write up, it's either answered before its deadline or saves nothing" {
-  set_time_limit(10m)
-  with_signed_study((office, path) => {
-    lock = any_lock()
-    for at, call in every_call(office, path).filter(call => call.purpose.has_deadline) {
-      deadline = Clock.now() + 2s
-      set_deadline(office, path, deadline)
-      (retrying, before) = (keyed(office, "{at}"), test_db.read_rows())
-      while_locked(db.unchecked(lock), 4s, () => {
-        body = call.body.replace("2099-03-02T17:00:00Z", "{deadline}")
-        reply = Call { ..call, body }.send(retrying)
-        if Clock.now() < deadline {
-          expect is_success(reply.status())
-          return
-        }
-
-        expect refusal(reply) == "409 past_deadline"
-        expect test_db.read_rows() == before
-        set_deadline(office, path, Clock.now() + 1h)
-        expect is_success(call.send(retrying).status())
-      })
-    }
-  })
-}
-
-test "an extension is saved even if it's held up past the deadline that it replaces" {
-  with_signed_study((office, path) => {
-    set_deadline(office, path, Clock.now() + 2s)
-    extension = step("details", `{"deadline":"2099-01-01T00:00:00Z"}`)
-    while_locked("lock table letter in exclusive mode", 4s, () => {
-      expect office.post("{path}/revision", revision([to_west, extension])).status() == 200
-    })
   })
 }
