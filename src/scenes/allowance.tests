@@ -5,7 +5,7 @@ import server/scenarios { TestClient, wait }
 import server/test_db
 import ./helpers {
   Call, add_office, add_study, admin, calls_on_proposal, every_call, is_success, keyed, reef_study,
-  supplies, with_prepared_server,
+  refusal, sign_all, supplies, with_prepared_server,
 }
 
 with scenarios
@@ -149,5 +149,22 @@ test "a new key gets 429 for a spent allowance before its write is refused for a
     ] {
       expect reply.status() == 429 and reply.header("retry-after").to_int() is not none
     }
+  })
+}
+
+test "a spent allowance doesn't hide a reused key, a 403 or a 413" {
+  with_small_allowance(() => {
+    office = add_office("north")
+    path = add_study(office)
+    sign_all(office, path)
+    expect keyed(office, "k").patch(path, `{"title":"A"}`).status() == 200
+    expect refusal(keyed(office, "k").patch(path, `{"title":"B"}`)) == "409 key_reused"
+
+    spend_allowance(office)
+    expect refusal(keyed(office, "k").patch(path, `{"title":"B"}`)) == "409 key_reused"
+    expect keyed(office, "new").post("/offices", `{"name":"west"}`).status() == 403
+    too_large = `{"title":"B"}`.pad_end((512 << 10) + 1)
+    expect keyed(office, "new").patch(path, too_large).status() == 413
+    expect office.get(path).text_at("title") == "A"
   })
 }

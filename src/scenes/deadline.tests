@@ -5,7 +5,7 @@ import server/db
 import server/scenarios { wait }
 import server/test_db
 import ./helpers {
-  Call, ada_moves_west, every_call, is_success, keyed, leaving, previewed, refusal,
+  Call, ada_moves_west, every_call, fitted, is_success, keyed, leaving, previewed, refusal,
   refused_revision, revision, set_deadline, south_drops_out, step, supplies, to_west, while_locked,
   with_eve_and_flo, with_field, with_signed_study, with_study,
 }
@@ -89,6 +89,31 @@ test "a late change is refused for its deadline before its leavers, unless it's 
       sent = leaving(body, ids)
       expect refusal(previewed(office, "{path}/{key.replace("_", "-")}", sent)) == "409 {alone}"
       expect refusal(refused_revision(office, path, revision([step(key, sent)]))) == "409 {as_step}"
+    }
+  })
+}
+
+test "a late change gets its own refusal first, and a late proposal can still be deleted" {
+  with_signed_study((office, path) => {
+    set_deadline(office, path, Clock.now() + 1s)
+    wait(1s)
+    expect refusal(office.delete("{path}/staff/di")) == "409 person_has_lines"
+    expect refusal(previewed(office, "{path}/withdrawal", leaving(south_drops_out, `["di"]`)))
+      == "409 past_deadline"
+    expect refusal(refused_revision(office, path, fitted([], 0, "[]"))) == "409 over_ceiling"
+    expect office.delete(path).status() == 204
+  })
+}
+
+test "a deadline is shown in UTC, and changing it voids no letter" {
+  with_signed_study((office, path) => {
+    for (entered, shown) in [
+      ("2090-01-01T00:00:00+02:00", "2089-12-31T22:00:00.000Z"),
+      ("9999-12-31T23:59:59-12:00", "+010000-01-01T11:59:59.000Z"),
+    ] {
+      report = office.patch(path, json.object().put("deadline", entered).finish())
+      expect report.int_at("letters.valid.size") == 7
+      expect office.get(path).text_at("deadline") == shown
     }
   })
 }

@@ -1,8 +1,9 @@
 // Changing one part of a proposal.
+import json
 import server/scenarios
 import ./helpers {
-  ada_moves_west, add_office, add_study, listed, refusal, sign_all, supplies, with_server,
-  with_study,
+  ada_moves_west, add_office, add_study, listed, refusal, refused_revision, revision, sign_all,
+  step_for, supplies, with_server, with_signed_study, with_study,
 }
 
 with scenarios
@@ -54,5 +55,29 @@ test "a person is removed only once their lines are, and a misspelled id is refu
     expect office.delete("{path}/lines/ben-pay").int_at("budget.direct_cents") == 195_000_00
     expect office.delete("{path}/staff/ben").status() == 200
     expect refusal(office.delete("{path}/staff/ben")) == "409 unknown_person"
+  })
+}
+
+test "a PUT replaces the whole entry, so what it leaves out is dropped" {
+  with_signed_study((office, path) => {
+    north = `{"name":"North University","overhead":{"rate_percent":50}}`
+    report = office.put("{path}/institutions/north", north)
+    expect report.int_at("budget.total_cents") == 402_000_00
+    expect listed(report, "letters.sign_again", "letter.signer") == "north"
+    expect report.json_at("letters.sign_again.0.changed") == `["amount"]`
+    expect report.int_at("letters.valid.size") == 6
+  })
+}
+
+test "an id may have 40 characters, and a name 300" {
+  with_signed_study((office, path) => {
+    (id, longer_id) = ("a".repeat(40), "a".repeat(41))
+    person = json.object().put("name", "é".repeat(300)).put("institution", "north").finish()
+    expect office.put("{path}/staff/{id}", person).status() == 200
+    expect office.put("{path}/staff/{id}", person.replace(`é"`, `éé"`)).status() == 400
+
+    expect office.put("{path}/staff/{longer_id}", person).status() == 404
+    as_step = revision([step_for("put_person", longer_id, person)])
+    expect refused_revision(office, path, as_step).status() == 400
   })
 }

@@ -1,9 +1,9 @@
-// Entering a proposal, reading it back and deleting it.
+// Entering a proposal, listing it, reading it back and deleting it.
 import error
 import server/db
 import server/scenarios { kill, start }
 import server/test_db
-import ./helpers { add_office, add_study, reef_study, refusal, with_server }
+import ./helpers { add_office, add_study, listed, reef_study, refusal, with_server }
 
 with scenarios
 
@@ -53,6 +53,25 @@ test "a proposal that breaks a rule isn't saved" {
     }
 
     expect office.get("/proposals").int_at("items.size") == 0
+  })
+}
+
+test "an office's proposals are listed in pages of 1 to 100" {
+  with_server(() => {
+    (office, other) = (add_office("north"), add_office("west"))
+    for title in ["A", "B", "C"] {
+      _ = add_study(office, reef_study.replace("Reef study", title))
+      _ = add_study(other)
+    }
+
+    first = office.get("/proposals?limit=2")
+    expect listed(first, "items", "title") == "A B"
+    last = office.get("/proposals?limit=2&after={first.text_at("next")}")
+    expect listed(last, "items", "title") == "C" and not last.body.contains(`"next"`)
+
+    for (limit, status) in [(0, 400), (1, 200), (100, 200), (101, 400)] {
+      expect office.get("/proposals?limit={limit}").status() == status
+    }
   })
 }
 

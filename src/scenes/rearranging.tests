@@ -88,3 +88,17 @@ test "a preview reports just what the change would, and saves nothing" {
     }
   })
 }
+
+test "a change isn't tied to its preview" {
+  with_signed_study((office, path) => {
+    preview = office.post("{path}/lead-change/preview", ada_moves_west)
+    expect preview.int_at("budget.total_cents") == 388_800_00
+
+    raise = office.get(path).json_at("lines.cy-pay").replace("5000000", "9000000")
+    expect office.put("{path}/lines/cy-pay", raise).status() == 200
+
+    report = office.post("{path}/lead-change", ada_moves_west)
+    expect report.status() == 200 and report.int_at("previous_total_cents") == 423_500_00
+    expect report.int_at("budget.total_cents") == 452_800_00
+  })
+}

@@ -195,3 +195,16 @@ test "a details step takes and refuses just what a PATCH does" {
     }
   })
 }
+
+test "a malformed PATCH is refused once its proposal is found, and a malformed step before that" {
+  with_signed_study((office, path) => {
+    blank = `{"title":" "}`
+    as_step = revision([step("details", blank)])
+    (patched, revised) = (office.patch(path, blank), refused_revision(office, path, as_step))
+    expect patched.status() == 400 and patched.text_at("field") == "title"
+    expect revised.status() == 400 and revised.text_at("field") == "steps[0].details.title"
+
+    expect office.patch("/proposals/999", blank).status() == 404
+    expect previewed(office, "/proposals/999/revision", as_step).status() == 400
+  })
+}
