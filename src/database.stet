@@ -20,8 +20,9 @@ pub Migrations is db.Schema {
         insert into office (name) values ('admin')
         """,
     ),
-    // The lead is one column, so there can't be two or none. The keys within a proposal are checked
-    // at the commit, since a row that changes is deleted and added again.
+    // The lead is one column, so there can't be two or none. A row that changes is deleted and
+    // added again, so the keys within a proposal are deferred. `deadline.finish_in_time` checks
+    // them once every row is written.
     db.step(
       "create_proposal",
       """

@@ -23,6 +23,9 @@ pub type Dossier {
   claim has_one_from_each(@valid, @void)
   claim every terms in @void { takes_part(@proposal, signer_of(terms)) }
 
+// What a change started from, and what it made.
+pub data Outcome { before: Dossier, after: Dossier }
+
 // No letter with these terms is required.
 pub data OutdatedLetter {}
 

@@ -5,7 +5,8 @@ import sql { Row }
 import server/db { Page, Tx }
 import server/row
 import ./access { Office, ProposalId }
-import ./dossier { Dossier, has_one_from_each }
+import ./deadline { finish_in_time }
+import ./dossier { Dossier, Outcome, has_one_from_each }
 import ./letters { Terms, signer_of, takes_part }
 import ./overhead { Category }
 import ./proposal { Details, Holder, Institution, Line, Person, Proposal }
@@ -39,7 +40,7 @@ pub fn find(edit tx: Tx, office: Office, id: ProposalId) -> Dossier {
 }
 
 pub fn add(edit tx: Tx, office: Office, dossier: Dossier) -> ProposalId {
-  claim if succeeds { check_deadline(dossier) returned _ }
+  claim if succeeds { deadline.check(dossier) returned _ }
   claim if succeeds {
     after save_children(_, _, _, _, _) returned _ { finish_in_time(_, dossier) returned _ }
   }
@@ -53,7 +54,7 @@ pub fn add(edit tx: Tx, office: Office, dossier: Dossier) -> ProposalId {
   claim before access.proposals(_) { access.lock_office(_, office) returned _ }
 
   access.lock_office(edit tx, office)
-  check_deadline(dossier)
+  deadline.check(dossier)
   Proposal { details, lead, lead_investigator, .. } = dossier.proposal
   id = row.required(tx.execute_one<ProposalId>("""
     insert into {access.proposals(office)} (title, sponsor, deadline, lead, lead_investigator)
@@ -65,8 +66,6 @@ pub fn add(edit tx: Tx, office: Office, dossier: Dossier) -> ProposalId {
   finish_in_time(edit tx, dossier)
   id
 }
-
-pub data Outcome { before: Dossier, after: Dossier }
 
 // A change fails with this if `past_deadline` should come before its own refusal.
 pub data UnlessLate { refusal: error.Error }
@@ -86,7 +85,7 @@ pub fn update(
 
   // The change that's reported is the one that's sent to the database, and it wasn't late.
   claim if succeeds {
-    check_deadline(result.after) returned _
+    deadline.check(result.after) returned _
       and any save_children(_, _, under, was, rows) returned _ {
         under == id and was.records(result.before) and rows.records(result.after)
       }
@@ -108,7 +107,7 @@ pub fn update(
   summary = lock_proposal(edit tx, office, id)
   before = load(edit tx, office, summary)
   after = changed(before, change)
-  check_deadline(after)
+  deadline.check(after)
 
   save_summary(edit tx, office, summary, Summary.of(id, after.proposal))
   save_children(edit tx, office, id, Children.of(before), Children.of(after))
@@ -136,7 +135,7 @@ pub fn preview(
 ) -> Outcome {
   before = find(edit tx, office, id)
   after = changed(before, change)
-  check_deadline(after)
+  deadline.check(after)
   Outcome { before, after }
 }
 
@@ -152,27 +151,8 @@ fn changed(
   change: fn(Dossier) -> Dossier fails error.Error | UnlessLate,
 ) -> Dossier {
   change(before) catch UnlessLate(e) {
-    check_deadline(before)
+    deadline.check(before)
     fail e.refusal
-  }
-}
-
-// Queued statements and deferred foreign keys would otherwise be left to the commit, where they can
-// wait for a lock. So this runs them all, and then checks the deadline again.
-fn finish_in_time(edit tx: Tx, dossier: Dossier) {
-  claim before check_deadline(_) { Tx.execute_and_count returned _ }
-  claim if succeeds { check_deadline(dossier) returned _ }
-
-  _ = tx.execute_and_count("set constraints all immediate")
-  check_deadline(dossier)
-}
-
-// This is given the dossier as it would be saved, so that a late proposal can get an extension.
-fn check_deadline(dossier: Dossier) {
-  claim last Clock.now returned now and succeeds == (now < dossier.proposal.details.deadline)
-
-  if Clock.now() >= dossier.proposal.details.deadline {
-    fail error.conflict("The proposal's deadline has passed.", code: "past_deadline")
   }
 }
 

@@ -3,10 +3,9 @@ import json { Json }
 import server/row_ids
 import ./access { ProposalId }
 import ./budget { Budget, is_spent_at }
-import ./dossier { Dossier, joining_keeps_signers_apart }
+import ./dossier { Dossier, Outcome, joining_keeps_signers_apart }
 import ./letters { Difference, Terms, has_letter, signer_of, takes_part }
 import ./proposal { Details, Institution, Line, Person, Proposal }
-import ./storage { Outcome }
 import ./values { Cents, Code, Name }
 
 pub data ProposalView is Json {
