@@ -7,10 +7,9 @@ import ./dossier { Dossier }
 import ./fitting { Misfit }
 import ./letters { Terms }
 import ./proposal {
-  Appointment, Details, Institution, LeadChange, Line, Person, Proposal, Refusal, RefusedLeavers,
-  Withdrawal,
+  Appointment, Details, Institution, LeadChange, Line, Person, Proposal, Refusal, Withdrawal,
 }
-import ./refusals { explained, explained_misfit, explained_step }
+import ./refusals { explained_misfit, explained_step }
 import ./revision { RefusedStep, Revision }
 import ./sharing { add_change }
 import ./storage
@@ -42,7 +41,7 @@ fn apply(
   edit tx: Tx,
   office: Office,
   id: ProposalId,
-  change: fn(edit Proposal) fails Refusal | RefusedLeavers,
+  change: fn(edit Proposal) fails Refusal,
 ) -> Report {
   Report.of(id, storage.update(edit tx, office, id, dossier => revised(dossier, change)))
 }
@@ -51,21 +50,14 @@ fn preview(
   edit tx: Tx,
   office: Office,
   id: ProposalId,
-  change: fn(edit Proposal) fails Refusal | RefusedLeavers,
+  change: fn(edit Proposal) fails Refusal,
 ) -> Report {
   Report.of(id, storage.preview(edit tx, office, id, dossier => revised(dossier, change)))
 }
 
-fn revised(dossier: Dossier, change: fn(edit Proposal) fails Refusal | RefusedLeavers) -> Dossier {
+fn revised(dossier: Dossier, change: fn(edit Proposal) fails Refusal) -> Dossier {
   var changed = copy dossier.proposal
-  change(edit changed) catch e {
-    match e {
-      Refusal(refusal) => fail explained(refusal)
-      // Any refusal that the change would get without its leavers comes first.
-      RefusedLeavers(leavers) => fail storage.UnlessLate { refusal: explained(leavers.refusal) }
-    }
-  }
-
+  change(edit changed)
   dossier.revised(changed)
 }
 

@@ -34,10 +34,18 @@ pub type Refusal =
   | not_a_partner
   | own_successor
   | line_follows_person
-  | moving_and_leaving
   | too_many_institutions
   | too_many_staff
   | too_many_lines
+  | unknown_leaver
+  | moving_and_leaving
+  | investigator_leaving
+  | leaver_has_lines
+
+// Whether nothing would have refused the change, but for its `leaving_staff`.
+pub fn Refusal.is_for_leavers(self) -> Bool {
+  self is :unknown_leaver | :moving_and_leaving | :investigator_leaving | :leaver_has_lines
+}
 
 // Every institution but the lead is a partner.
 pub type Proposal {

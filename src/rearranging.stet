@@ -17,9 +17,6 @@ pub data LeadChange is Json {
 // The successor takes over the partner's lines, and those of its staff who don't leave.
 pub data Withdrawal is Json { partner: Code, successor: Code, leaving_staff: List<Code> = [] }
 
-// Nothing in the proposal would have refused the change, but for its `leaving_staff`.
-pub data RefusedLeavers { refusal: Refusal }
-
 pub fn Proposal.change_lead(edit self, change: LeadChange) {
   claim has_same_costs(old self, self)
   claim @details == old @details
@@ -161,18 +158,18 @@ pub fn Proposal.withdraw(edit self, withdrawal: Withdrawal) {
   @institutions.retain((id, _) => id != partner)
 }
 
-// `investigator` is whoever leads the research after the change.
+// This is a change's last check. `investigator` is whoever leads the research after the change.
 fn Proposal.check_leavers(self, leaving: [Code], moving: [Code], investigator: Code) {
   claim succeeds == may_leave(self, leaving, moving, investigator)
 
   if leaving.is_empty() { return }  // This saves a search of every line.
-  if leaving.any(id => not @staff.has(id)) { fail RefusedLeavers { refusal: :unknown_person } }
+  if leaving.any(id => not @staff.has(id)) { fail Refusal.unknown_leaver }
 
   leavers = Set.of(leaving)
-  if moving.any(id => leavers.has(id)) { fail RefusedLeavers { refusal: :moving_and_leaving } }
-  if leavers.has(investigator) { fail RefusedLeavers { refusal: :investigator_not_at_lead } }
+  if moving.any(id => leavers.has(id)) { fail Refusal.moving_and_leaving }
+  if leavers.has(investigator) { fail Refusal.investigator_leaving }
   if @lines.any((_, line) => line.holder is :person(id) and leavers.has(id)) {
-    fail RefusedLeavers { refusal: :person_has_lines }
+    fail Refusal.leaver_has_lines
   }
 }
 

@@ -3,8 +3,7 @@ import format { Flat }
 import json { Json }
 import ./fitting { Fit, names }
 import ./proposal {
-  Appointment, Details, Institution, LeadChange, Line, Person, Proposal, Refusal, RefusedLeavers,
-  Withdrawal,
+  Appointment, Details, Institution, LeadChange, Line, Person, Proposal, Refusal, Withdrawal,
 }
 import ./values { Code, Name }
 
@@ -63,12 +62,7 @@ fn after_steps(proposal: Proposal, steps: Steps) -> Proposal {
 
   var draft = copy proposal
   for at, step in steps {
-    step.make(edit draft) catch e {
-      fail match e {
-        Refusal(refusal) => RefusedStep { at, refusal }
-        RefusedLeavers(leavers) => RefusedStep { at, refusal: leavers.refusal }
-      }
-    }
+    step.make(edit draft) catch refusal { fail RefusedStep { at, refusal } }
   }
 
   draft

@@ -9,7 +9,8 @@ import ./deadline { finish_in_time }
 import ./dossier { Dossier, Outcome, has_one_from_each }
 import ./letters { Terms, signer_of, takes_part }
 import ./overhead { Category }
-import ./proposal { Details, Holder, Institution, Line, Person, Proposal }
+import ./proposal { Details, Holder, Institution, Line, Person, Proposal, Refusal }
+import ./refusals
 import ./values { Cents, Code, Name }
 
 // A proposal's own row.
@@ -67,15 +68,12 @@ pub fn add(edit tx: Tx, office: Office, dossier: Dossier) -> ProposalId {
   id
 }
 
-// A change fails with this if `past_deadline` should come before its own refusal.
-pub data UnlessLate { refusal: error.Error }
-
 // Changes to one proposal take turns, because its row is locked before the others are read.
 pub fn update(
   edit tx: Tx,
   office: Office,
   id: ProposalId,
-  change: fn(Dossier) -> Dossier fails error.Error | UnlessLate,
+  change: fn(Dossier) -> Dossier fails Refusal | error.Error,
 ) -> Outcome {
   claim before load(_, _, _) {
     access.lock_office(_, office) returned _ and lock_proposal(_, _, id) returned _
@@ -106,8 +104,7 @@ pub fn update(
   access.lock_office(edit tx, office)
   summary = lock_proposal(edit tx, office, id)
   before = load(edit tx, office, summary)
-  after = changed(before, change)
-  deadline.check(after)
+  after = refusals.judged(before, change)
 
   save_summary(edit tx, office, summary, Summary.of(id, after.proposal))
   save_children(edit tx, office, id, Children.of(before), Children.of(after))
@@ -131,11 +128,10 @@ pub fn preview(
   edit tx: Tx,
   office: Office,
   id: ProposalId,
-  change: fn(Dossier) -> Dossier fails error.Error | UnlessLate,
+  change: fn(Dossier) -> Dossier fails Refusal | error.Error,
 ) -> Outcome {
   before = find(edit tx, office, id)
-  after = changed(before, change)
-  deadline.check(after)
+  after = refusals.judged(before, change)
   Outcome { before, after }
 }
 
@@ -144,16 +140,6 @@ pub fn remove(edit tx: Tx, office: Office, id: ProposalId) {
 
   access.lock_office(edit tx, office)
   tx.must_change("delete from {access.proposals(office)} where id = {id}")
-}
-
-fn changed(
-  before: Dossier,
-  change: fn(Dossier) -> Dossier fails error.Error | UnlessLate,
-) -> Dossier {
-  change(before) catch UnlessLate(e) {
-    deadline.check(before)
-    fail e.refusal
-  }
 }
 
 fn load(edit tx: Tx, office: Office, summary: Summary) -> Dossier {
