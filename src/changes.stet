@@ -1,4 +1,5 @@
 // The routes that change a proposal. Each replies with the new total and the letters to sign.
+import error
 import server/db { Tx }
 import server/http
 import server/verbs { Verbs }
@@ -37,42 +38,52 @@ pub fn add_routes(edit router: http.Router<Bearer>) {
   add_change(edit router, "DELETE /proposals/:id/lines/:code", remove_line)
 }
 
+// Every route here goes through `apply`, or through `preview` if it saves nothing.
 fn apply(
   edit tx: Tx,
   office: Office,
   id: ProposalId,
-  change: fn(edit Proposal) fails Refusal,
+  change: fn(Proposal) -> Proposal fails Refusal | error.Error,
 ) -> Report {
-  Report.of(id, storage.update(edit tx, office, id, dossier => revised(dossier, change)))
+  Report.of(id, storage.update(edit tx, office, id, dossier => after_change(dossier, change)))
 }
 
 fn preview(
   edit tx: Tx,
   office: Office,
   id: ProposalId,
-  change: fn(edit Proposal) fails Refusal,
+  change: fn(Proposal) -> Proposal fails Refusal | error.Error,
 ) -> Report {
-  Report.of(id, storage.preview(edit tx, office, id, dossier => revised(dossier, change)))
+  Report.of(id, storage.preview(edit tx, office, id, dossier => after_change(dossier, change)))
 }
 
-fn revised(dossier: Dossier, change: fn(edit Proposal) fails Refusal) -> Dossier {
-  var changed = copy dossier.proposal
-  change(edit changed)
-  dossier.revised(changed)
+// The letters are judged just once, so none is lost to a state that a change only passes through.
+fn after_change(
+  dossier: Dossier,
+  change: fn(Proposal) -> Proposal fails Refusal | error.Error,
+) -> Dossier {
+  claim if succeeds { identical(result.proposal, change(dossier.proposal)) }
+  claim if succeeds {
+    every terms: Terms {
+      result.valid.has(terms) == (dossier.valid.has(terms) and result.required.has(terms))
+    }
+  }
+
+  dossier.with_proposal(change(dossier.proposal))
 }
 
 // ## Rearranging
 
 fn change_lead(office: Office, edit tx: Tx, id: ProposalId, change: LeadChange) -> Report {
-  apply(edit tx, office, id, draft => draft.change_lead(change))
+  apply(edit tx, office, id, was => was.edited(draft => draft.change_lead(change)))
 }
 
 fn preview_lead_change(office: Office, edit tx: Tx, id: ProposalId, change: LeadChange) -> Report {
-  preview(edit tx, office, id, draft => draft.change_lead(change))
+  preview(edit tx, office, id, was => was.edited(draft => draft.change_lead(change)))
 }
 
 fn withdraw(office: Office, edit tx: Tx, id: ProposalId, withdrawal: Withdrawal) -> Report {
-  apply(edit tx, office, id, draft => draft.withdraw(withdrawal))
+  apply(edit tx, office, id, was => was.edited(draft => draft.withdraw(withdrawal)))
 }
 
 fn preview_withdrawal(
@@ -81,7 +92,7 @@ fn preview_withdrawal(
   id: ProposalId,
   withdrawal: Withdrawal,
 ) -> Report {
-  preview(edit tx, office, id, draft => draft.withdraw(withdrawal))
+  preview(edit tx, office, id, was => was.edited(draft => draft.withdraw(withdrawal)))
 }
 
 // ## Revising
@@ -92,46 +103,35 @@ fn revise(office: Office, edit tx: Tx, id: ProposalId, revision: Revision) -> Re
     every change in result.changed_amounts { revision.mentions_line(change.id) }
   }
 
-  Report.of(id, storage.update(edit tx, office, id, dossier => after_revision(dossier, revision)))
+  apply(edit tx, office, id, was => after_revision(was, revision))
 }
 
 fn preview_revision(office: Office, edit tx: Tx, id: ProposalId, revision: Revision) -> Report {
-  Report.of(id, storage.preview(edit tx, office, id, dossier => after_revision(dossier, revision)))
+  preview(edit tx, office, id, was => after_revision(was, revision))
 }
 
-// The letters are judged just once, so none is lost to a state that the steps only pass through.
-fn after_revision(dossier: Dossier, revision: Revision) -> Dossier {
-  claim if succeeds {
-    identical(result.proposal, revision.applied_to(dossier.proposal))
-  }
+fn after_revision(proposal: Proposal, revision: Revision) -> Proposal {
+  claim if succeeds { identical(result, revision.applied_to(proposal)) }
 
-  claim if succeeds {
-    every terms: Terms {
-      result.valid.has(terms) == (dossier.valid.has(terms) and result.required.has(terms))
-    }
-  }
-
-  changed = revision.applied_to(dossier.proposal) catch e {
+  revision.applied_to(proposal) catch e {
     fail match e {
       RefusedStep(refused) => explained_step(refused)
       Misfit(misfit) => explained_misfit(misfit)
     }
   }
-
-  dossier.revised(changed)
 }
 
 // ## Editing
 
 fn edit_details(office: Office, edit tx: Tx, id: ProposalId, patch: http.Patch<Details>) -> Report {
-  Report.of(id, storage.update(edit tx, office, id, dossier => {
-    details = patch.applied_to(dossier.proposal.details)
-    revised(dossier, draft => draft.details = details)
-  }))
+  apply(edit tx, office, id, was => {
+    details = patch.applied_to(was.details)
+    was.edited(draft => draft.details = details)
+  })
 }
 
 fn appoint_investigator(office: Office, edit tx: Tx, id: ProposalId, new: Appointment) -> Report {
-  apply(edit tx, office, id, draft => draft.appoint_investigator(new.person))
+  apply(edit tx, office, id, was => was.edited(draft => draft.appoint_investigator(new.person)))
 }
 
 fn put_institution(
@@ -141,21 +141,21 @@ fn put_institution(
   code: Code,
   new: Institution,
 ) -> Report {
-  apply(edit tx, office, id, draft => draft.put_institution(code, new))
+  apply(edit tx, office, id, was => was.edited(draft => draft.put_institution(code, new)))
 }
 
 fn put_person(office: Office, edit tx: Tx, id: ProposalId, code: Code, new: Person) -> Report {
-  apply(edit tx, office, id, draft => draft.put_person(code, new))
+  apply(edit tx, office, id, was => was.edited(draft => draft.put_person(code, new)))
 }
 
 fn remove_person(office: Office, edit tx: Tx, id: ProposalId, code: Code) -> Report {
-  apply(edit tx, office, id, draft => draft.remove_person(code))
+  apply(edit tx, office, id, was => was.edited(draft => draft.remove_person(code)))
 }
 
 fn put_line(office: Office, edit tx: Tx, id: ProposalId, code: Code, new: Line) -> Report {
-  apply(edit tx, office, id, draft => draft.put_line(code, new))
+  apply(edit tx, office, id, was => was.edited(draft => draft.put_line(code, new)))
 }
 
 fn remove_line(office: Office, edit tx: Tx, id: ProposalId, code: Code) -> Report {
-  apply(edit tx, office, id, draft => draft.remove_line(code))
+  apply(edit tx, office, id, was => was.edited(draft => draft.remove_line(code)))
 }

@@ -63,7 +63,7 @@ pub fn Dossier.new(take proposal: Proposal, signed: [Terms] = [], voided: [Terms
   Dossier { proposal, budget, required, valid, void }
 }
 
-pub fn Dossier.revised(self, take proposal: Proposal) -> Dossier {
+pub fn Dossier.with_proposal(self, take proposal: Proposal) -> Dossier {
   claim identical(result.proposal, proposal)
 
   // A letter stays valid exactly if its terms are unchanged, and no change makes one valid.

@@ -4,9 +4,7 @@ import ./samples { line, reef_study }
 fn fully_signed() -> Dossier { Dossier(reef_study(), Dossier(reef_study()).required) }
 
 fn Dossier.after<E>(self, change: fn(edit Proposal) fails E) -> Dossier {
-  var changed = copy @proposal
-  change(edit changed)
-  @revised(changed)
+  @with_proposal(@proposal.edited(change))
 }
 
 fn Dossier.to_sign_again(self) -> List<Text> {

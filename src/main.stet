@@ -29,7 +29,7 @@ claim never uses Db.write except [
 
 // No change can forge or forget a letter, by signing one or by starting a dossier afresh.
 claim never uses Dossier.sign except [routes.record_letter]
-claim never uses Dossier.new except [Dossier.revised, storage.restored, routes.create]
+claim never uses Dossier.new except [Dossier.with_proposal, storage.restored, routes.create]
 
 fn add_routes(edit router: http.Router<Bearer>) {
   // A lead change may name every person and line of the largest proposal.

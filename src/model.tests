@@ -459,7 +459,7 @@ test "through any history, the budget and the letters match the model" (
       model = model.after(asked) else model
 
       direct_cents = current.budget.direct_cents
-      current = current.revised(study)
+      current = current.with_proposal(study)
       if step is :change_lead(..) | :withdraw(..) {
         expect current.budget.direct_cents == direct_cents
       }

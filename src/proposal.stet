@@ -124,6 +124,13 @@ table unknown(holder: Holder) -> Refusal {
   :person(_)      => :unknown_person
 }
 
+// Returns a copy with the change made to it.
+pub fn Proposal.edited<E>(self, change: fn(edit Proposal) fails E) -> Proposal {
+  var draft = copy self
+  change(edit draft)
+  draft
+}
+
 pub fn Proposal.partners(self) -> List<Code> { @institutions.keys().filter(id => id != @lead) }
 
 // Returns the institution in whose budget a line of this proposal is.
