@@ -10,11 +10,11 @@ import server/db { Db, Tx }
 import server/http
 import server/kept_replies
 import ./access { Bearer, Role }
-import ./changes
 import ./database
 import ./dossier { Dossier }
-import ./offices
-import ./routes
+import ./routes/changes
+import ./routes/offices
+import ./routes/proposals
 import ./sharing { FairShares }
 import ./storage
 
@@ -28,14 +28,14 @@ claim never uses Db.write except [
 ]
 
 // No change can forge or forget a letter, by signing one or by starting a dossier afresh.
-claim never uses Dossier.sign except [routes.record_letter]
-claim never uses Dossier.new except [Dossier.with_proposal, storage.restored, routes.create]
+claim never uses Dossier.sign except [proposals.record_letter]
+claim never uses Dossier.new except [Dossier.with_proposal, storage.restored, proposals.create]
 
 fn add_routes(edit router: http.Router<Bearer>) {
   // A lead change may name every person and line of the largest proposal.
   router.with(http.Options { max_body: 512 << 10 }, group => {
     offices.add_routes(edit group)
-    routes.add_routes(edit group)
+    proposals.add_routes(edit group)
     changes.add_routes(edit group)
   })
 

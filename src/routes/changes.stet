@@ -3,19 +3,19 @@ import error
 import server/db { Tx }
 import server/http
 import server/verbs { Verbs }
-import ./access { Bearer, Office, ProposalId }
-import ./dossier { Dossier }
-import ./fitting { Misfit }
-import ./letters { Terms }
-import ./proposal {
+import ../access { Bearer, Office, ProposalId }
+import ../dossier { Dossier }
+import ../fitting { Misfit }
+import ../letters { Terms }
+import ../proposal {
   Appointment, Details, Institution, LeadChange, Line, Person, Proposal, Refusal, Withdrawal,
 }
-import ./refusals { explained_misfit, explained_step }
-import ./revision { RefusedStep, Revision }
-import ./sharing { add_change }
-import ./storage
-import ./values { Code }
-import ./views { Report }
+import ../refusals { explained_misfit, explained_step }
+import ../revision { RefusedStep, Revision }
+import ../sharing { add_change }
+import ../storage
+import ../values { Code }
+import ../views { Report }
 
 pub fn add_routes(edit router: http.Router<Bearer>) {
   add_change(edit router, "POST /proposals/:id/lead-change", change_lead)

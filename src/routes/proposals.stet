@@ -1,19 +1,20 @@
-// The routes for an office's proposals. Another office's gets 404, as if it didn't exist.
+// The routes that enter, show and delete an office's proposals, and record their letters. Another
+// office's proposal gets 404, as if it didn't exist.
 import error
 import json { Json }
 import server/db { Page, Tx }
 import server/http { Created }
 import server/owned
 import server/verbs { Verbs }
-import ./access { Bearer, Office, ProposalId }
-import ./dossier { Dossier }
-import ./letters { Terms }
-import ./proposal { Details, Institution, Line, Person, Proposal }
-import ./refusals { explained }
-import ./sharing { add_change }
-import ./storage { Summary }
-import ./values { Code, Name }
-import ./views { ProposalView }
+import ../access { Bearer, Office, ProposalId }
+import ../dossier { Dossier }
+import ../letters { Terms }
+import ../proposal { Details, Institution, Line, Person, Proposal }
+import ../refusals { explained }
+import ../sharing { add_change }
+import ../storage { Summary }
+import ../values { Code, Name }
+import ../views { ProposalView }
 
 pub fn add_routes(edit router: http.Router<Bearer>) {
   router.with(
