@@ -12,5 +12,5 @@ limits src/main.stet
   // That caller is only checked as its request arrives, so its token may since have been replaced.
   nobody may use http.SignedIn.admit
 
-  // It would keep replies without counting them. Add such a route by sharing.add_change.
+  // It would keep replies without counting them. Add such a route by writes.add_change.
   nobody may use verbs.Verbs.change

@@ -10,12 +10,13 @@ import server/db { Db, Tx }
 import server/http
 import server/kept_replies
 import ./access { Bearer, Role }
+import ./allowance { Allowance, largest_kept_reply }
 import ./database
 import ./dossier { Dossier }
+import ./requests
 import ./routes/changes
 import ./routes/offices
 import ./routes/proposals
-import ./sharing { FairShares }
 import ./storage
 
 // Only these write to the database, so no route can get around the lock or the deadline.
@@ -53,10 +54,10 @@ fn main() {
     fail config.invalid("ADMIN_TOKEN", "it's under 16 bytes, so it could be guessed")
   }
 
-  shares = FairShares.from_settings()
+  allowance = Allowance.from_settings()
   http_config = http.Config {
-    max_body: sharing.largest_body,
-    max_kept_response: sharing.largest_kept_reply,
+    max_body: requests.largest_body,
+    max_kept_response: largest_kept_reply,
     staff_role: Int(Role.admin),
   }
 
@@ -71,7 +72,8 @@ fn main() {
   // connections. Each has its own copy of anything that's created inside this call
   // (`stet doc SERVICE.cores`).
   cores.each(config.core_count(port), _ => {
-    with Db = opened, settings.Given = settings.give(shares) {
+    // `add_routes` takes no settings, so `writes.add_change` gets the allowance from `Given`.
+    with Db = opened, settings.Given = settings.give(allowance) {
       http.serve(
         host,
         port,
@@ -79,7 +81,7 @@ fn main() {
         request => access.sign_in(request, admin_token),
         http.json_errors,
         add_routes,
-        order: shares,
+        order: requests.Order {},
       )
     }
   })

@@ -12,10 +12,10 @@ import ../proposal {
 }
 import ../refusals { explained_misfit, explained_step }
 import ../revision { RefusedStep, Revision }
-import ../sharing { add_change }
 import ../storage
 import ../values { Code }
 import ../views { Report }
+import ./writes { add_change }
 
 pub fn add_routes(edit router: http.Router<Bearer>) {
   add_change(edit router, "POST /proposals/:id/lead-change", change_lead)

@@ -6,8 +6,8 @@ import server/db { Tx }
 import server/http { Created }
 import server/row
 import ../access { Admin, Bearer }
-import ../sharing { add_change }
 import ../values { Name }
+import ./writes { add_change }
 
 pub fn add_routes(edit router: http.Router<Bearer>) {
   add_change(edit router, "POST /offices", add_office)

@@ -11,14 +11,15 @@ import ../dossier { Dossier }
 import ../letters { Terms }
 import ../proposal { Details, Institution, Line, Person, Proposal }
 import ../refusals { explained }
-import ../sharing { add_change }
+import ../requests
 import ../storage { Summary }
 import ../values { Code, Name }
 import ../views { ProposalView }
+import ./writes { add_change }
 
 pub fn add_routes(edit router: http.Router<Bearer>) {
   router.with(
-    http.Options { max_body: sharing.largest_body },
+    http.Options { max_body: requests.largest_body },
     group => add_change(edit group, "POST /proposals", create),
   )
   router.query("GET /proposals", list)
