@@ -17,6 +17,7 @@ import ./requests
 import ./routes/changes
 import ./routes/offices
 import ./routes/proposals
+import ./row_mapping
 import ./storage
 
 // Only these write to the database, so no route can get around the lock or the deadline.
@@ -30,7 +31,8 @@ claim never uses Db.write except [
 
 // No change can forge or forget a letter, by signing one or by starting a dossier afresh.
 claim never uses Dossier.sign except [proposals.record_letter]
-claim never uses Dossier.new except [Dossier.with_proposal, storage.restored, proposals.create]
+claim never uses Dossier.new except [Dossier.with_proposal, row_mapping.restored, proposals.create]
+claim never uses row_mapping.restored except [storage.load]
 
 fn add_routes(edit router: http.Router<Bearer>) {
   // A lead change may name every person and line of the largest proposal.

@@ -1,35 +1,16 @@
-// Loads and saves a whole dossier. Every write to a proposal goes through here.
+// Loads and saves a whole dossier, under the right locks. Every write to a proposal goes through
+// here.
 import error
-import json { Json }
 import sql { Row }
 import server/db { Page, Tx }
 import server/row
 import ./access { Office, ProposalId }
 import ./deadline { finish_in_time }
-import ./dossier { Dossier, Outcome, has_one_from_each }
-import ./letters { Terms, signer_of, takes_part }
-import ./overhead { Category }
-import ./proposal { Details, Holder, Institution, Line, Person, Proposal, Refusal }
+import ./dossier { Dossier, Outcome }
+import ./proposal { Details, Institution, Person, Proposal, Refusal }
 import ./refusals
-import ./values { Cents, Code, Name }
-
-// A proposal's own row.
-pub data Summary is Json, Row {
-  id: ProposalId,
-  title: Name,
-  sponsor: Name,
-  deadline: Moment,
-  lead: Code,
-  lead_investigator: Code,
-}
-
-fn Summary.of(id: ProposalId, proposal: Proposal) -> Summary {
-  claim result.id == id and result.describes(proposal)
-
-  Proposal { details, lead, lead_investigator, .. } = proposal
-  Details { title, sponsor, deadline } = details
-  Summary { id, title, sponsor, deadline, lead, lead_investigator }
-}
+import ./row_mapping { Children, Keyed, LetterRow, LineRow, Summary, restored }
+import ./values { Code }
 
 pub fn page(edit tx: Tx, office: Office, wanted: db.PageRequest) -> Page<Summary> {
   tx.page<Summary>(access.proposals(office), "id", wanted)
@@ -48,7 +29,7 @@ pub fn add(edit tx: Tx, office: Office, dossier: Dossier) -> ProposalId {
 
   claim if succeeds {
     any save_children(_, _, id, was, rows) returned _ {
-      id == result and was == Children {} and rows.records(dossier)
+      id == result and was.is_empty() and rows.records(dossier)
     }
   }
 
@@ -63,7 +44,7 @@ pub fn add(edit tx: Tx, office: Office, dossier: Dossier) -> ProposalId {
     returning id
     """))
 
-  save_children(edit tx, office, id, Children {}, Children.of(dossier))
+  save_children(edit tx, office, id, Children.empty(), Children.of(dossier))
   finish_in_time(edit tx, dossier)
   id
 }
@@ -118,11 +99,6 @@ fn lock_proposal(edit tx: Tx, office: Office, id: ProposalId) -> Summary {
   error.found(tx.find_for_update<Summary>(access.proposals(office), id))
 }
 
-// This gives `update`'s claim a call to name, since `Tx.save` is generic.
-fn save_summary(edit tx: Tx, office: Office, before: Summary, after: Summary) {
-  tx.save(access.proposals(office), before, after)
-}
-
 // Like `update`, but saves nothing.
 pub fn preview(
   edit tx: Tx,
@@ -142,6 +118,8 @@ pub fn remove(edit tx: Tx, office: Office, id: ProposalId) {
   tx.must_change("delete from {access.proposals(office)} where id = {id}")
 }
 
+// ## Loading and saving the rows
+
 fn load(edit tx: Tx, office: Office, summary: Summary) -> Dossier {
   id = summary.id
   institutions =
@@ -150,138 +128,15 @@ fn load(edit tx: Tx, office: Office, summary: Summary) -> Dossier {
   lines = tx.all<Keyed<Code, LineRow>>("select * from {access.lines(office, id)} order by id")
   letters = tx.all<LetterRow>("select * from {access.letters(office, id)} order by id")
 
-  children = Children {
-    institutions: Map.of(institutions, each => (each.id, each.value)),
-    people: Map.of(people, each => (each.id, each.value)),
-    lines: Map.of(lines, each => (each.id, each.value)),
-    letters: Map.of(letters, letter => (letter.id(), letter)),
-  }
-
+  children = Children.from_rows(institutions, people, lines, letters)
   restored(summary, children) catch refusal {
     fail error.new(500, "a stored proposal breaks a rule: {refusal}")
   }
 }
 
-fn restored(summary: Summary, children: Children) -> Dossier {
-  // A saved proposal can be loaded, and is the same, in whatever order its rows come.
-  claim every saved: Proposal {
-    if summary.describes(saved) and children.holds(saved) { succeeds and result.proposal == saved }
-  }
-
-  claim if succeeds {
-    every terms: Terms {
-      is_signed = children.has_letter(terms, is_void: false)
-      is_void =
-        children.has_letter(terms, is_void: true) or (is_signed and not result.valid.has(terms))
-      result.valid.has(terms) == (is_signed and result.required.has(terms))
-        and result.void.has(terms) == (is_void and takes_part(result.proposal, signer_of(terms)))
-    }
-  }
-
-  Summary { title, sponsor, deadline, lead, lead_investigator, .. } = summary
-  lines = lines_of(children.lines)
-  prove every saved: Proposal {
-    if summary.describes(saved) and children.holds(saved) { lines == saved.lines }
-  }
-
-  proposal = Proposal(
-    Details { title, sponsor, deadline },
-    lead,
-    lead_investigator,
-    children.institutions,
-    children.people,
-    lines,
-  )
-
-  (signed, voided) = (children.terms(is_void: false), children.terms(is_void: true))
-  proof keys_keep_signers_apart(children, signed, voided)
-  Dossier(proposal, signed, voided)
-}
-
-// ## The rows under a proposal
-
-data Keyed<K, V> { id: K, value: V }
-Keyed<K: Row, V: Row> is Row
-
-data LineRow is Row {
-  description: Name,
-  category: Category,
-  amount_cents: Cents,
-  institution: Code? = none,
-  person: Code? = none,
-}
-
-fn LineRow.of(line: Line) -> LineRow {
-  claim result.says(line)
-
-  Line { description, category, amount_cents, holder } = line
-  match holder {
-    :institution(institution) => LineRow { description, category, amount_cents, institution }
-    :person(person) => LineRow { description, category, amount_cents, person }
-  }
-}
-
-fn LineRow.line(self) -> Line {
-  claim @says(result)
-
-  holder: Holder = match (@institution, @person) {
-    (some(id), none) => :institution(id)
-    (none, some(id)) => :person(id)
-    else => panic("a constraint gives each line one holder")
-  }
-
-  Line { description: @description, category: @category, amount_cents: @amount_cents, holder }
-}
-
-fn lines_of(rows: Map<Code, LineRow>) -> Map<Code, Line> {
-  claim result.size == rows.size
-  claim every id: Code { result.has(id) == rows.has(id) }
-  claim every id, row in rows { result.get(id) is some(line) and row.says(line) }
-
-  Map.of_pairs(rows.map((id, row) => (id, row.line())))
-}
-
-data LetterRow is Row { terms: Terms, is_void: Bool }
-
-// Each signer has one row at most.
-fn LetterRow.id(self) -> Text {
-  kind = if @terms.role.is_person { "person" } else { "institution" }
-  "{kind}/{@terms.signer}"
-}
-
-type Children {
-  institutions: Map<Code, Institution> = Map(),
-  people: Map<Code, Person> = Map(),
-  lines: Map<Code, LineRow> = Map(),
-  letters: Map<Text, LetterRow> = Map(),
-}
-  claim every id, letter in @letters { id == letter.id() }
-
-fn Children.of(dossier: Dossier) -> Children {
-  claim result.records(dossier)
-
-  letters = dossier.valid.map(terms => LetterRow { terms, is_void: false })
-    + dossier.void.map(terms => LetterRow { terms, is_void: true })
-
-  prove every a in letters {
-    every b in letters { a.id() != b.id() or a == b }
-  } by {
-    ids_tell_signers_apart(a, b)
-  }
-
-  Children {
-    institutions: dossier.proposal.institutions,
-    people: dossier.proposal.staff,
-    lines: Map.of_pairs(dossier.proposal.lines.map((id, line) => (id, LineRow.of(line)))),
-    letters: Map.of(letters, letter => (letter.id(), letter)),
-  }
-}
-
-fn Children.terms(self, is_void: Bool) -> List<Terms> {
-  claim every terms: Terms { result.has(terms) == @has_letter(terms, is_void) }
-  claim result.all_distinct(terms => terms)
-
-  @letters.values().filter(letter => letter.is_void == is_void).map(letter => letter.terms)
+// This gives `update`'s claim a call to name, since `Tx.save` is generic.
+fn save_summary(edit tx: Tx, office: Office, before: Summary, after: Summary) {
+  tx.save(access.proposals(office), before, after)
 }
 
 fn save_children(edit tx: Tx, office: Office, id: ProposalId, before: Children, after: Children) {
@@ -304,52 +159,4 @@ fn save_rows<T: sql.Named, K: Row + Key + Copy + Owned + sql.Param, R: Row + Equ
   fresh =
     after.filter((id, value) => before.get(id) != value).map((id, value) => Keyed { id, value })
   if not fresh.is_empty() { _ = tx.insert_all(rows, fresh) }
-}
-
-// ## What the claims mean
-
-spec fn Summary.describes(self, proposal: Proposal) -> Bool {
-  proposal.details == Details { title: @title, sponsor: @sponsor, deadline: @deadline }
-    and proposal.lead == @lead
-    and proposal.lead_investigator == @lead_investigator
-}
-
-spec fn Children.holds(self, proposal: Proposal) -> Bool {
-  @institutions == proposal.institutions
-    and @people == proposal.staff
-    and @lines.size == proposal.lines.size
-    and (every id: Code { @lines.has(id) == proposal.lines.has(id) })
-    and (every id, line in proposal.lines { @lines.get(id) is some(row) and row.says(line) })
-}
-
-// It has the whole proposal, and no letter is left out, made up, or written over by another's.
-spec fn Children.records(self, dossier: Dossier) -> Bool {
-  @holds(dossier.proposal)
-    and (every terms: Terms {
-      @has_letter(terms, is_void: false) == dossier.valid.has(terms)
-    })
-    and (every terms: Terms { @has_letter(terms, is_void: true) == dossier.void.has(terms) })
-}
-
-spec fn LineRow.says(self, line: Line) -> Bool {
-  (@description, @category, @amount_cents) == (line.description, line.category, line.amount_cents)
-    and match line.holder {
-      :institution(id) => @institution == id and @person is none
-      :person(id) => @person == id and @institution is none
-    }
-}
-
-spec fn Children.has_letter(self, terms: Terms, is_void: Bool) -> Bool {
-  @letters.values().has(LetterRow { terms, is_void })
-}
-
-proof fn ids_tell_signers_apart(a: LetterRow, b: LetterRow) {
-  claim (a.id() == b.id()) == (signer_of(a.terms) == signer_of(b.terms))
-}
-
-proof fn keys_keep_signers_apart(children: Children, signed: [Terms], voided: [Terms]) {
-  require every terms in signed { children.has_letter(terms, is_void: false) }
-  require every terms in voided { children.has_letter(terms, is_void: true) }
-  require signed.all_distinct(terms => terms) and voided.all_distinct(terms => terms)
-  claim has_one_from_each(signed, voided)
 }

@@ -12,7 +12,8 @@ import ../letters { Terms }
 import ../proposal { Details, Institution, Line, Person, Proposal }
 import ../refusals { explained }
 import ../requests
-import ../storage { Summary }
+import ../row_mapping { Summary }
+import ../storage
 import ../values { Code, Name }
 import ../views { ProposalView }
 import ./writes { add_change }
