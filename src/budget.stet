@@ -52,7 +52,7 @@ pub fn Budget.of(proposal: Proposal) -> Budget {
 
   claim result.total_cents == total_of(proposal)
 
-  groups = lines_by_spender(proposal)
+  groups = costs_by_spender(proposal)
   lead_rules = proposal.institutions[proposal.lead].overhead
   subcontracts = proposal.partners().map(partner => subcontract(proposal, groups, partner))
   covered = subcontracts.sum(each => lead_rules.covered_part(each.amount_cents))
@@ -95,7 +95,7 @@ fn Cost.of(line: Line) -> Cost {
 // Each institution's costs. One that has none is left out.
 type Groups = Map<Code, List<Cost>>
 
-fn lines_by_spender(proposal: Proposal) -> Groups {
+fn costs_by_spender(proposal: Proposal) -> Groups {
   claim every id: Code { is_group_of(proposal, result, id) }
 
   var groups = Map<Code, List<Cost>>()
@@ -133,10 +133,10 @@ fn share(
   claim is_by_the_rules(proposal, result, covered_subcontract_cents)
 
   rules = proposal.institutions[institution].overhead
-  lines = groups.get(institution) else []
-  direct_cents = lines.sum(line => Int(line.amount_cents))
+  costs = groups.get(institution) else []
+  direct_cents = costs.sum(cost => Int(cost.amount_cents))
   covered_cents =
-    lines.sum(line => if rules.covers(line.category) { Int(line.amount_cents) } else { 0 })
+    costs.sum(cost => if rules.covers(cost.category) { Int(cost.amount_cents) } else { 0 })
   overhead_base_cents = covered_cents + covered_subcontract_cents
   overhead_cents = rules.charge(overhead_base_cents)
   Share { institution, direct_cents, overhead_base_cents, overhead_cents }

@@ -99,8 +99,8 @@ pub fn Dossier.sign(edit self, terms: Terms) {
   @valid.push_unique(terms)
 }
 
-// Returns the void letter that one with these terms would replace.
-pub fn Dossier.replaced_by(self, terms: Terms) -> read Terms? {
+// Returns the void letter of these terms' signer, which a letter with these terms would replace.
+pub fn Dossier.void_letter_for(self, terms: Terms) -> read Terms? {
   claim (result is not none) == has_letter(@void, signer_of(terms))
   claim if result is some(earlier) {
     @void.has(earlier) and signer_of(earlier) == signer_of(terms)

@@ -9,7 +9,7 @@ fn Dossier.after<E>(self, change: fn(edit Proposal) fails E) -> Dossier {
 
 fn Dossier.to_sign_again(self) -> List<Text> {
   @required.filter_map(terms => {
-    differences = terms.differences(try @replaced_by(terms))
+    differences = terms.differences(try @void_letter_for(terms))
     "{terms.signer}: {differences.map(each => each.name).join(" ")}"
   })
 }

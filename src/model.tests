@@ -16,7 +16,7 @@ import ./views { AmountChange, Move, Renewal }
 
 // ## Histories
 
-// There are few of each, so that steps often name the same one. One person has a campus's id.
+// There are few of each, so that actions often name the same one. One person has a campus's id.
 pub type Campus = north | south | west | east
 pub type Researcher = ada | ben | cy | di | south
 
@@ -27,7 +27,8 @@ table Item | id: Code {
   di_pay   | "di-pay"
 }
 
-pub type Step =
+// What an office does next. These are generated, so they name things without knowing the proposal.
+pub type Action =
   | change_lead(Campus, Researcher, List<Researcher>, Item?, Bool, Leavers)
   | withdraw(Campus, Campus, Leavers)
   | enter_rules(Campus, Rules, Bool)
@@ -45,8 +46,8 @@ pub type Step =
 // Most people hold a line and can't leave, so those who'd be refused are usually left out.
 pub type Leavers = nobody | those_free(List<Researcher>) | all_free | just(List<Researcher>)
 
-// Most long revisions would be refused, so the steps that would be are usually left out.
-pub data Draft { steps: List<Step>, keeps_refused: Bool, squeeze: Squeeze? }
+// Most long revisions would be refused, so the actions that would be are usually left out.
+pub data Draft { actions: List<Action>, keeps_refused: Bool, squeeze: Squeeze? }
 
 // A fit, in proportion to the proposal. Each floor is some tenths of its line, and the ceiling is
 // within a cent of some tenths of the way from the lowest total that they allow to the highest.
@@ -54,8 +55,9 @@ data Squeeze { floors: List<(Item, Tenths)>, ceiling: Tenths, off_by: Nudge }
 type Tenths = Int where 0 <= it <= 11
 type Nudge = Int where -1 <= it <= 1
 
-// What a step asks of the proposal.
-pub type Edit =
+// What an action asks of the proposal. It's the counterpart of `revision.Step`, with a case for a
+// whole revision too.
+pub type Step =
   | change_lead(LeadChange)
   | withdraw(Withdrawal)
   | put_institution(Code, Institution)
@@ -65,9 +67,9 @@ pub type Edit =
   | put_line(Code, Line)
   | remove_line(Code)
   | set_sponsor(Name)
-  | revise(List<Edit>, Fit?)
+  | revise(List<Step>, Fit?)
 
-pub fn Step.asked(self, current: Model) -> Edit? {
+pub fn Action.asked(self, current: Model) -> Step? {
   match self {
     :change_lead(campus, investigator, movers, item, former_lead_leaves, leavers) => :change_lead(
       LeadChange {
@@ -113,16 +115,16 @@ fn Leavers.asked(self, current: Model) -> List<Code> {
   }
 }
 
-fn Draft.asked(self, current: Model) -> Edit {
-  var edits = List<Edit>(), so_far = copy current
-  for step in @steps.filter(step => step is not :revise(_)) {
-    asked = step.asked(so_far) else continue
+fn Draft.asked(self, current: Model) -> Step {
+  var steps = List<Step>(), so_far = copy current
+  for action in @actions.filter(action => action is not :revise(_)) {
+    asked = action.asked(so_far) else continue
     next = so_far.after(asked)
-    if next is not none or @keeps_refused { edits.push(asked) }
+    if next is not none or @keeps_refused { steps.push(asked) }
     so_far = next else so_far
   }
 
-  :revise(edits, @squeeze.map(squeeze => squeeze.asked(so_far, @keeps_refused)))
+  :revise(steps, @squeeze.map(squeeze => squeeze.asked(so_far, @keeps_refused)))
 }
 
 fn Squeeze.asked(self, current: Model, keeps_refused: Bool) -> Fit {
@@ -142,9 +144,9 @@ fn Squeeze.asked(self, current: Model, keeps_refused: Bool) -> Fit {
   Fit { ceiling_cents: max(low + (high - low) * @ceiling / 10 + @off_by, 0), trim }
 }
 
-pub fn as_revision(edits: [Edit], fit: Fit?) -> Revision {
+pub fn as_revision(steps: [Step], fit: Fit?) -> Revision {
   Revision {
-    steps: edits.map(asked => match asked {
+    steps: steps.map(asked => match asked {
       :change_lead(change) => revision.Step.lead_change(change)
       :withdraw(withdrawal) => :withdrawal(withdrawal)
       :put_institution(id, new) => :put_institution(Put { id, body: Flat(new) })
@@ -187,8 +189,8 @@ pub fn Model.of(study: Proposal) -> Model {
   Model { details, lead, lead_investigator, institutions, staff, lines }
 }
 
-// Returns none if the edit should be refused.
-pub fn Model.after(self, asked: Edit) -> Model? {
+// Returns none if the step should be refused.
+pub fn Model.after(self, asked: Step) -> Model? {
   var next = copy self
   if not next.apply(asked) or not next.fits_together() { return none }
 
@@ -203,7 +205,7 @@ pub fn Model.after(self, asked: Edit) -> Model? {
   next
 }
 
-fn Model.apply(edit self, asked: Edit) -> Bool {
+fn Model.apply(edit self, asked: Step) -> Bool {
   match asked {
     :change_lead(change) => {
       if change.new_lead == @lead or not @institutions.has(change.new_lead) { return false }
@@ -236,8 +238,8 @@ fn Model.apply(edit self, asked: Edit) -> Bool {
     :put_line(id, cost) => @lines[id] = cost
     :remove_line(id) => return @lines.swap_remove(id) is not none
     :set_sponsor(name) => @details.sponsor = name
-    :revise(edits, fit) => {
-      for each in edits {
+    :revise(steps, fit) => {
+      for each in steps {
         if not @apply(each) or not @fits_together() { return false }
       }
 
@@ -350,11 +352,11 @@ fn Model.letter(
   Terms { signer, signer_name, role, recipient, recipient_name, amount_cents }
 }
 
-// Signs the letters that a step calls for, if any, and returns them.
-pub fn Model.sign(edit self, step: Step) -> List<Terms> {
+// Signs the letters that an action calls for, if any, and returns them.
+pub fn Model.sign(edit self, action: Action) -> List<Terms> {
   var signed = List<Terms>()
   for at, entry in @needed().entry_list() {
-    if step is :sign_all or (step is :sign_some(bits) and (bits >> at) % 2 == 1) {
+    if action is :sign_all or (action is :sign_some(bits) and (bits >> at) % 2 == 1) {
       @void.swap_remove(entry.key)
       @valid[entry.key] = entry.value
       signed.push(entry.value)
@@ -426,7 +428,7 @@ pub fn Model.amounts_changed_since(self, before: Model) -> List<AmountChange> {
 
 // ## The program, in memory
 
-fn make_edit(edit study: Proposal, asked: Edit) {
+fn make_step(edit study: Proposal, asked: Step) {
   match asked {
     :change_lead(change) => study.change_lead(change)
     :withdraw(withdrawal) => study.withdraw(withdrawal)
@@ -437,7 +439,7 @@ fn make_edit(edit study: Proposal, asked: Edit) {
     :put_line(id, cost) => study.put_line(id, cost)
     :remove_line(id) => study.remove_line(id)
     :set_sponsor(name) => study.details.sponsor = name
-    :revise(edits, fit) => study = as_revision(edits, fit).applied_to(study)
+    :revise(steps, fit) => study = as_revision(steps, fit).applied_to(study)
   }
 }
 
@@ -447,25 +449,25 @@ pub fn in_any_order<T: Json>(items: [T]) -> List<Text> {
 }
 
 test "through any history, the budget and the letters match the model" (
-  steps: List<Step>,
+  actions: List<Action>,
   last: Draft,
 ) {
   var current = Dossier(reef_study()), model = Model.of(reef_study())
-  for step in [Step.hire(:south, :south), :sign_all] + steps + [Step.revise(last)] {
-    if step.asked(model) is some(asked) {
+  for action in [Action.hire(:south, :south), :sign_all] + actions + [Action.revise(last)] {
+    if action.asked(model) is some(asked) {
       var study = copy current.proposal, was_refused = false
-      make_edit(edit study, asked) catch _ { was_refused = true }
+      make_step(edit study, asked) catch _ { was_refused = true }
       expect was_refused == (model.after(asked) is none)
       model = model.after(asked) else model
 
       direct_cents = current.budget.direct_cents
       current = current.with_proposal(study)
-      if step is :change_lead(..) | :withdraw(..) {
+      if action is :change_lead(..) | :withdraw(..) {
         expect current.budget.direct_cents == direct_cents
       }
     }
 
-    for terms in model.sign(step) { current.sign(terms) }
+    for terms in model.sign(action) { current.sign(terms) }
 
     expect Model.of(current.proposal) == Model { ..model, valid: Map(), void: Map() }
     expect in_any_order(current.required) == in_any_order(model.needed().values())

@@ -84,7 +84,7 @@ fn Checklist.of(dossier: Dossier) -> Checklist {
   for letter in dossier.required {
     if dossier.valid.has(letter) {
       checklist.valid.push(letter)
-    } else if dossier.replaced_by(letter) is some(replaces) {
+    } else if dossier.void_letter_for(letter) is some(replaces) {
       checklist.sign_again.push(Renewal { letter, replaces, changed: letter.differences(replaces) })
     } else {
       checklist.unsigned.push(letter)

@@ -1,14 +1,14 @@
 // Generated histories, which go through the routes and are compared with the model in model.tests.
 import json { Json }
 import server/scenarios { Reply, TestClient }
-import ../model { Draft, Edit, Model, Step, as_revision, in_any_order }
+import ../model { Action, Draft, Model, Step, as_revision, in_any_order }
 import ../proposal { Details }
 import ../samples
 import ./helpers { Entered, add_office, add_study, previewed, with_server }
 
 with scenarios
 
-fn send(office: TestClient, path: Str, asked: Edit) -> Reply {
+fn send(office: TestClient, path: Str, asked: Step) -> Reply {
   match asked {
     :change_lead(change) => previewed(office, "{path}/lead-change", json.encode(change))
     :withdraw(withdrawal) => previewed(office, "{path}/withdrawal", json.encode(withdrawal))
@@ -20,8 +20,8 @@ fn send(office: TestClient, path: Str, asked: Edit) -> Reply {
     :put_line(id, new) => office.put("{path}/lines/{id}", json.encode(new))
     :remove_line(id) => office.delete("{path}/lines/{id}")
     :set_sponsor(name) => office.patch(path, json.object().put("sponsor", name).finish())
-    :revise(edits, fit) =>
-      previewed(office, "{path}/revision", json.encode(as_revision(edits, fit)))
+    :revise(steps, fit) =>
+      previewed(office, "{path}/revision", json.encode(as_revision(steps, fit)))
   }
 }
 
@@ -51,7 +51,7 @@ fn Entered.of(expected: Model) -> Entered {
   Entered { title, sponsor, deadline, lead, lead_investigator, institutions, staff, lines }
 }
 
-type History = List<Step> where it.size <= 24
+type History = List<Action> where it.size <= 24
 
 test "through any history, what's reported and what's saved match the model" (
   signers: u16,
@@ -69,8 +69,10 @@ test "through any history, what's reported and what's saved match the model" (
     _ = office.post("{other_path}/letters", office.get(other_path).json_at("letters.unsigned.1"))
     other = office.get(other_path).body
 
-    for step in [Step.hire(:south, :west), :sign_some(signers)] + history + [Step.revise(last)] {
-      if step.asked(expected) is some(asked) {
+    for action in [Action.hire(:south, :west), :sign_some(signers)]
+        + history
+        + [Action.revise(last)] {
+      if action.asked(expected) is some(asked) {
         reply = send(office, path, asked)
         if expected.after(asked) is some(after) {
           expect_report(reply, expected, after)
@@ -80,7 +82,7 @@ test "through any history, what's reported and what's saved match the model" (
         }
       }
 
-      for terms in expected.sign(step) {
+      for terms in expected.sign(action) {
         expect office.post("{path}/letters", json.encode(terms)).status() == 204
       }
 
