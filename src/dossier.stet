@@ -50,7 +50,7 @@ pub fn Dossier.new(take proposal: Proposal, signed: [Terms] = [], voided: [Terms
   proof joining_keeps_signers_apart(void, voided)
   void.extend(voided)
   prove void.all_distinct(terms => signer_of(terms))
-  void.retain(terms => terms.has_signer_among(required))
+  void.retain(terms => terms.has_signer_in(proposal))
   prove void.all_distinct(terms => signer_of(terms))
   prove every terms in required { takes_part(proposal, signer_of(terms)) }
   prove every signer: Holder { has_letter(required, signer) == takes_part(proposal, signer) }

@@ -36,10 +36,10 @@ pub fn Terms.has_same_signer(self, other: Terms) -> Bool {
   @signer == other.signer and @role.is_person == other.role.is_person
 }
 
-pub fn Terms.has_signer_among(self, others: [Terms]) -> Bool {
-  claim result == has_letter(others, signer_of(self))
+pub fn Terms.has_signer_in(self, proposal: Proposal) -> Bool {
+  claim result == takes_part(proposal, signer_of(self))
 
-  others.any(other => @has_same_signer(other))
+  if @role.is_person { proposal.staff.has(@signer) } else { proposal.institutions.has(@signer) }
 }
 
 pub type Difference = signer_name | role | recipient | amount

@@ -162,7 +162,7 @@ pub fn Report.of(id: ProposalId, outcome: Outcome) -> Report {
     changed_amounts: amount_changes(before.proposal, after.proposal),
     letters: Checklist.of(after),
     released_letters: (before.valid + before.void).filter(
-      terms => not terms.has_signer_among(after.required)
+      terms => not terms.has_signer_in(after.proposal)
     ),
   }
 }
