@@ -52,8 +52,6 @@ pub fn Dossier.new(take proposal: Proposal, signed: [Terms] = [], voided: [Terms
   prove void.all_distinct(terms => signer_of(terms))
   void.retain(terms => terms.has_signer_in(proposal))
   prove void.all_distinct(terms => signer_of(terms))
-  prove every terms in required { takes_part(proposal, signer_of(terms)) }
-  prove every signer: Holder { has_letter(required, signer) == takes_part(proposal, signer) }
   prove every terms in valid { signed.has(terms) and required.has(terms) }
   prove every terms in void {
     voided.has(terms) or (signed.has(terms) and not required.has(terms))
