@@ -65,9 +65,9 @@ A request that has several faults gets the first of these.
   pass through one. Deadlines are shown in UTC, and one that falls after 9999 there has a year such
   as `+010000`.
 - A ceiling may be up to 2^63 - 1 cents. A `fit` of `null` is the same as none.
-- An office's writes take turns. One that has waited 20 seconds for its turn gets 429 `busy`, and one
-  that's still waiting in the database after 30 seconds gets 503, whatever its deadline. Neither is made.
-  Replacing an office's token waits for the writes that are under way.
+- An office's writes take turns. One that has waited 20 seconds for its turn gets 429 `busy`, and
+  isn't made. One that's still waiting in the database after 30 seconds gets 503. Replacing an office's
+  token waits for the writes that are under way.
 - An office may store any number of proposals. They're all numbered from one counter, so an office
   can tell how many the others have entered.
 - The admin can reach an office's proposals by giving itself that office's new token.
